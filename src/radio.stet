@@ -1,0 +1,118 @@
+// The blocks of a radio, the faults that it can have, and what each test reads under each fault.
+
+// The stages that a radio may have, in the order that the signal passes them. The oscillator is a
+// side branch, which joins at the mixer.
+pub table Stage | label: Str | title: Str {
+  oscillator    | "Osc"      | "oscillator"
+  rf            | "RF"       | "RF amplifier"
+  mixer         | "Mixer"    | "mixer"
+  first_if      | "IF"       | "IF amplifier"
+  second_if     | "IF 2"     | "second IF amplifier"
+  detector      | "Det"      | "detector"
+  tone          | "Tone"     | "tone control"
+  audio         | "Audio"    | "audio amplifier"
+  output        | "Out"      | "output stage"
+}
+
+pub type Supply = x | y | z
+
+// Every block has one valve, and one test point at its output. The rectifier feeds every supply.
+pub type Block = stage(Stage) | supply(Supply) | rectifier
+
+// A dead valve passes nothing. Nor does a shorted one, which also drags its supply low.
+pub type Fault = dead(Block) | shorted(Stage)
+
+pub type Test = measure(Block) | inject(Stage) | replace(Block)
+
+pub type Strength = absent | weak | full
+
+pub type Reading = signal(Strength) | volts(Strength) | sound(Strength) | still_silent | cured
+
+pub data Radio {
+  // The stages that are fitted, in order, each with the supply that powers it.
+  wiring: Map<Stage, Supply>,
+  can_short: Bool,
+}
+
+pub fn Fault.block(self) -> Block {
+  match self {
+    :dead(block) => block
+    :shorted(stage) => :stage(stage)
+  }
+}
+
+pub table minutes_for(test: Test) -> Size {
+  :measure(:stage(_)) => 3
+  :measure(_)         => 2
+  :inject(_)          => 3
+  :replace(_)         => 10
+}
+
+// Whether the signal at `later`'s output has come through this stage.
+fn Stage.feeds(self, later: Stage) -> Bool {
+  Int(self) <= Int(later) and not (self is :oscillator and later is :rf)
+}
+
+pub fn Radio.stages(self) -> List<Stage> { @wiring.keys() }
+
+pub fn Radio.supplies(self) -> List<Supply> {
+  Supply.all.filter(supply => @wiring.values().has(supply))
+}
+
+pub fn Radio.blocks(self) -> List<Block> {
+  @stages().map(stage => Block.stage(stage))
+    + [Block.rectifier]
+    + @supplies().map(supply => Block.supply(supply))
+}
+
+pub fn Radio.faults(self) -> List<Fault> {
+  dead = @blocks().map(block => Fault.dead(block))
+  if @can_short { dead + @stages().map(stage => Fault.shorted(stage)) } else { dead }
+}
+
+// The tests that change no part: every measurement and every injection.
+pub fn Radio.probes(self) -> List<Test> {
+  @blocks().map(block => Test.measure(block)) + @stages().map(stage => Test.inject(stage))
+}
+
+fn Radio.voltage(self, fault: Fault, supply: Supply) -> Strength {
+  match fault {
+    :dead(:rectifier) => :absent
+    :dead(:supply(dead)) if dead == supply => :absent
+    :shorted(stage) if @wiring.get(stage) == supply => :weak
+    else => :full
+  }
+}
+
+// A stage that has a good valve works as well as its supply does.
+fn Radio.gain(self, fault: Fault, stage: Stage, supply: Supply) -> Strength {
+  if fault.block() == :stage(stage) { :absent } else { @voltage(fault, supply) }
+}
+
+// A signal is as strong as the weakest stage on its path lets it be.
+fn Radio.weakest(self, fault: Fault, is_on_path: fn(Stage) -> Bool) -> Strength {
+  if @wiring.any((stage, supply) => is_on_path(stage) and @gain(fault, stage, supply) is :absent) {
+    :absent
+  } else if @wiring.any(
+    (stage, supply) => is_on_path(stage) and @gain(fault, stage, supply) is :weak
+  ) {
+    :weak
+  } else {
+    :full
+  }
+}
+
+// What `test` reads if the radio has this fault and no other.
+pub fn Radio.reading(self, fault: Fault, test: Test) -> Reading {
+  // Replacing the faulty valve cures the set, and nothing else does.
+  claim (result is :cured) == (test == :replace(fault.block()))
+
+  match test {
+    :measure(:stage(point)) => :signal(@weakest(fault, stage => stage.feeds(point)))
+    :measure(:supply(supply)) => :volts(@voltage(fault, supply))
+    :measure(:rectifier) => :volts(if fault is :dead(:rectifier) { :absent } else { :full })
+    // The test signal stands in for all that feeds the point, and is heard through the rest.
+    :inject(point) => :sound(@weakest(fault, stage => not stage.feeds(point)))
+    :replace(block) => if block == fault.block() { :cured } else { :still_silent }
+  }
+}

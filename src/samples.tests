@@ -1,0 +1,26 @@
+// Radios whose readings can be worked out by hand.
+import ./radio { Radio }
+
+// RF, detector, audio and output in a line, on alternating supplies. It has 7 faults.
+pub fn small_radio() -> Radio {
+  Radio {
+    wiring: Map.of_pairs([(:rf, :x), (:detector, :y), (:audio, :x), (:output, :y)]),
+    can_short: false,
+  }
+}
+
+// A radio with an oscillator, three supplies and valves that can short. It has 18 faults.
+pub fn large_radio() -> Radio {
+  Radio {
+    wiring: Map.of_pairs([
+      (:oscillator, :z),
+      (:rf, :x),
+      (:mixer, :y),
+      (:first_if, :x),
+      (:detector, :z),
+      (:audio, :y),
+      (:output, :x),
+    ]),
+    can_short: true,
+  }
+}
