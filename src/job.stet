@@ -1,0 +1,53 @@
+// One job on the bench. The fault is private to this module, which gives it out only at the end.
+import ./radio { Fault, Radio, Reading, Test, minutes_for }
+
+pub data Step { test: Test, reading: Reading }
+
+pub type Job {
+  pub readonly radio: Radio,
+  fault: Fault,
+  pub readonly steps: List<Step> = [],
+  has_given_up: Bool = false,
+}
+  claim @radio.faults().has(@fault)
+  // Every reading agrees with the fault.
+  claim every step in @steps { step.reading == @radio.reading(@fault, step.test) }
+  // The fault is fixed before the first test.
+  claim every method { @fault == old @fault and identical(@radio, old @radio) }
+
+pub fn Job.new(take radio: Radio, fault: Fault) -> Job {
+  require radio.faults().has(fault)
+
+  Job { radio, fault }
+}
+
+pub fn Job.is_repaired(self) -> Bool {
+  claim result == @steps.any(step => step.test == :replace(@fault.block()))
+
+  @steps.any(step => step.reading is :cured)
+}
+
+pub fn Job.is_over(self) -> Bool { @has_given_up or @is_repaired() }
+
+pub fn Job.revealed_fault(self) -> Fault? {
+  if @is_over() { @fault } else { none }
+}
+
+pub fn bench_minutes(steps: [Step]) -> Int { steps.sum(step => Int(minutes_for(step.test))) }
+
+pub fn Job.perform(edit self, test: Test) {
+  require not @is_over()
+  claim @steps == old @steps + [Step { test, reading: @radio.reading(@fault, test) }]
+  claim bench_minutes(@steps) == bench_minutes(old @steps) + minutes_for(test)
+
+  // The job ends when the faulty valve is replaced, and no other action ends it.
+  claim @is_over() == (test == :replace(@fault.block()))
+
+  @steps.push(Step { test, reading: @radio.reading(@fault, test) })
+}
+
+pub fn Job.give_up(edit self) {
+  claim @is_over() and @steps == old @steps
+
+  @has_given_up = true
+}
