@@ -1,4 +1,5 @@
 import ./radio { Block, Reading, Strength, Test }
+import ./samples { all_radios }
 
 // The reading as a technician would work it out: by carrying the signal through the set one stage
 // at a time. It calls none of the radio's own rules.
@@ -31,17 +32,6 @@ fn traced_reading(radio: Radio, fault: Fault, test: Test) -> Reading {
     :replace(:stage(stage)) if fault == :shorted(stage) => :cured
     :replace(block) => if fault == :dead(block) { :cured } else { :still_silent }
   }
-}
-
-// Every different radio that some job number gives.
-fn all_radios() -> List<Radio> {
-  var found = Map<Text, Radio>()
-  for number in 10_000..=39_999 {
-    radio = order(number).radio
-    found["{radio}"] = radio
-  }
-
-  found.values()
 }
 
 test "every reading of every radio matches a trace of the signal" {

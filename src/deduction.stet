@@ -21,9 +21,8 @@ pub fn all_read_alike(radio: Radio, suspects: [Fault], test: Test) -> Bool {
 // would leave. Divided by the number of suspects, that's how many it leaves on average. The lower
 // it is, the more informative the test.
 pub fn total_left(radio: Radio, suspects: [Fault], test: Test) -> Int {
-  suspects.sum(
-    real => suspects.count(fault => radio.reading(fault, test) == radio.reading(real, test))
-  )
+  readings = suspects.map(fault => radio.reading(fault, test))
+  readings.sum(real => readings.count(reading => reading == real))
 }
 
 // The most informative measurement or injection, and the quickest of those that tie.

@@ -1,4 +1,5 @@
-// Radios whose readings can be worked out by hand.
+// Radios for the tests.
+import ./catalog { order }
 import ./radio { Radio }
 
 // RF, detector, audio and output in a line, on alternating supplies. It has 7 faults.
@@ -23,4 +24,15 @@ pub fn large_radio() -> Radio {
     ]),
     can_short: true,
   }
+}
+
+// Every different radio that some job number gives.
+pub fn all_radios() -> List<Radio> {
+  var found = Map<Text, Radio>()
+  for number in 10_000..=39_999 {
+    radio = order(number).radio
+    found["{radio}"] = radio
+  }
+
+  found.values()
 }

@@ -1,0 +1,143 @@
+// Goes back over a job, and judges each step by what was known when it was taken.
+import ./deduction { all_read_alike, best_probe, certain_block, narrowed, total_left }
+import ./job { Job, Step }
+import ./radio { Block, Fault, Radio, Test, minutes_for }
+
+// A repair is lucky if another valve was still under suspicion.
+pub type Verdict = wasted | useful | lucky_repair | sure_repair
+
+pub type Advice =
+  | more_informative(Test)
+  | quicker(Test)   // It's just as informative.
+  | replace(Block)  // Every suspect was in this valve.
+  | nothing_better
+
+pub data Review {
+  step: Step,
+  before: List<Fault>,
+  after: List<Fault>,
+  verdict: Verdict,
+  advice: Advice,
+}
+
+fn verdict(radio: Radio, suspects: [Fault], step: Step) -> Verdict {
+  if step.reading is :cured {
+    if certain_block(suspects) is none { :lucky_repair } else { :sure_repair }
+  } else if all_read_alike(radio, suspects, step.test) {
+    :wasted
+  } else {
+    :useful
+  }
+}
+
+// This isn't given the step's reading, so it can't use hindsight.
+fn advice(radio: Radio, suspects: [Fault], chosen: Test) -> Advice {
+  claim is_sound(radio, suspects, chosen, result)
+
+  if certain_block(suspects) is some(block) {
+    return if chosen == :replace(block) { :nothing_better } else { :replace(block) }
+  }
+
+  best = best_probe(radio, suspects)
+  saving = total_left(radio, suspects, chosen) - total_left(radio, suspects, best)
+  if saving > 0 {
+    :more_informative(best)
+  } else if saving == 0 and minutes_for(best) < minutes_for(chosen) {
+    :quicker(best)
+  } else {
+    :nothing_better
+  }
+}
+
+spec fn is_sound(radio: Radio, suspects: [Fault], chosen: Test, given: Advice) -> Bool {
+  left = total_left(radio, suspects, chosen)
+  match given {
+    :more_informative(test) => radio.probes().has(test) and total_left(radio, suspects, test) < left
+    :quicker(test) => radio.probes().has(test)
+      and total_left(radio, suspects, test) == left
+      and minutes_for(test) < minutes_for(chosen)
+    :replace(block) => every fault in suspects { fault.block() == block }
+    :nothing_better => (every fault in suspects { chosen == :replace(fault.block()) })
+      or (every test in radio.probes() { left <= total_left(radio, suspects, test) })
+  }
+}
+
+// Whether `suspects` has every fault of the radio that agrees with these steps, and no other.
+spec fn fits_exactly(radio: Radio, suspects: [Fault], steps: [Step]) -> Bool {
+  every fault: Fault {
+    suspects.has(fault)
+      == (radio.faults().has(fault)
+        and every step in steps { radio.reading(fault, step.test) == step.reading })
+  }
+}
+
+pub fn review(job: Job) -> List<Review> {
+  claim result.size == job.steps.size
+  claim every at, each in result {
+    each.step == job.steps[at]
+      and fits_exactly(job.radio, each.before, job.steps[..at])
+      and fits_exactly(job.radio, each.after, job.steps[..at + 1])
+  }
+
+  // The real fault is never crossed off.
+  claim if job.revealed_fault() is some(real) {
+    every each in result { each.after.has(real) }
+  }
+
+  // Apart from the repair, a test is wasted just when all the suspects would have read the same.
+  claim every each in result {
+    (each.verdict is :wasted)
+      == (each.step.reading is not :cured and every a in each.before {
+        every b in each.before {
+          job.radio.reading(a, each.step.test) == job.radio.reading(b, each.step.test)
+        }
+      })
+  }
+
+  // Nobody is blamed for a test that cleared a suspect.
+  claim every each in result {
+    if each.verdict is :wasted {
+      every fault in each.before { each.after.has(fault) }
+    }
+  }
+
+  claim every each in result {
+    is_sound(job.radio, each.before, each.step.test, each.advice)
+  }
+
+  var reviews = List<Review>(), suspects = job.radio.faults()
+  for at, step in job.steps {
+    invariant fits_exactly(job.radio, suspects, job.steps[..at])
+
+    after = narrowed(job.radio, suspects, step)
+    reviews.push(Review {
+      step,
+      before: suspects,
+      after,
+      verdict: verdict(job.radio, suspects, step),
+      advice: advice(job.radio, suspects, step.test),
+    })
+
+    suspects = after
+  }
+
+  reviews
+}
+
+// How an old hand would do the job: the best probe each time, and a swap only when it's certain.
+// The fault only supplies the readings.
+pub fn old_hand(radio: Radio, fault: Fault) -> List<Step> {
+  var job = Job.new(radio, fault), suspects = radio.faults()
+  while not job.is_over() {
+    test: Test = if certain_block(suspects) is some(block) {
+      :replace(block)
+    } else {
+      best_probe(radio, suspects)
+    }
+
+    job.perform(test)
+    suspects = narrowed(radio, suspects, job.steps[job.steps.size - 1])
+  }
+
+  job.steps
+}
