@@ -1,0 +1,67 @@
+// What blocks, tests and readings are called on the screen.
+import ./radio { Block, Fault, Radio, Reading, Test }
+
+// A block's letter names both its valve and the test point at its output.
+pub fn letter(radio: Radio, block: Block) -> Char {
+  match block {
+    :stage(stage) => {
+      position = radio.stages().find(stage) else panic("only a fitted stage is ever named")
+      Char("ABCDEFGHI"[position])
+    }
+    :rectifier => 'W'
+    :supply(supply) => Char("XYZ"[Int(supply)])
+  }
+}
+
+pub fn block_named(radio: Radio, key: Char) -> Block? {
+  radio.blocks().first_where(block => letter(radio, block).lower_ascii() == key.lower_ascii())
+}
+
+fn block_title(block: Block) -> Str {
+  match block {
+    :stage(stage) => stage.title
+    :supply(_) => "supply"
+    :rectifier => "rectifier"
+  }
+}
+
+pub fn test_text(radio: Radio, test: Test) -> Text {
+  match test {
+    :measure(block) => "measure at {letter(radio, block)}"
+    :inject(stage) => "inject at {letter(radio, :stage(stage))}"
+    :replace(block) => "replace valve {letter(radio, block)}"
+  }
+}
+
+pub table reading_text(reading: Reading) -> Str {
+  :signal(:full)   => "clear signal"
+  :signal(:weak)   => "faint signal"
+  :signal(:absent) => "no signal"
+  :volts(:full)    => "full voltage"
+  :volts(:weak)    => "low voltage"
+  :volts(:absent)  => "no voltage"
+  :sound(:full)    => "loud sound"
+  :sound(:weak)    => "faint sound"
+  :sound(:absent)  => "no sound"
+  :still_silent    => "still silent"
+  :cured           => "it plays"
+}
+
+pub fn fault_text(radio: Radio, fault: Fault) -> Text {
+  state = if fault is :dead(_) { "dead" } else { "shorted" }
+  "valve {letter(radio, fault.block())}, in the {block_title(fault.block())}, was {state}"
+}
+
+// Lists the suspects by kind, as in "A B X dead, or A shorted".
+pub fn suspects_text(radio: Radio, suspects: [Fault]) -> Text {
+  var dead = "", shorted = ""
+  for fault in suspects {
+    edit letters = if fault is :dead(_) { dead } else { shorted }
+    letters.add("{letter(radio, fault.block())} ")
+  }
+
+  var kinds = List<Text>()
+  if not dead.is_empty() { kinds.push("{dead}dead") }
+  if not shorted.is_empty() { kinds.push("{shorted}shorted") }
+  kinds.join(", or ")
+}
