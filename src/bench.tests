@@ -1,0 +1,40 @@
+// Job 30000 has seven stages, A to G. Its fault is that valve D is dead.
+fn typed(keys: Str) -> Bench {
+  var bench = Bench.new(30_000)
+  for key in keys.chars {
+    if not bench.job.is_over() { bench.press(key) }
+  }
+
+  bench
+}
+
+fn tests_from(keys: Str) -> List<Test> { typed(keys).job.steps.map(step => step.test) }
+
+test "an action's key and a letter make a test, in either case" {
+  expect tests_from("mbIAmWRy")
+    == [:measure(:stage(:mixer)), :inject(:oscillator), :measure(:rectifier), :replace(:supply(:y))]
+}
+
+test "a mistyped key is free, and the question stays open" {
+  for keys in ["b", "mh", "ix", "iw", "r1", "ms", "mé"] {
+    expect tests_from(keys).is_empty() and typed(keys).mistyped == keys.chars.last()
+  }
+
+  expect tests_from("mhb") == [:measure(:stage(:mixer))] and typed("mhb").mistyped is none
+}
+
+expect tests_from("mmmbbb") == [:measure(:stage(:mixer))]
+expect tests_from("rmb") == [:measure(:stage(:mixer))]
+expect typed("rd").job.is_repaired()
+
+test "an action can be canceled" {
+  var bench = typed("r")
+  bench.cancel()
+  bench.press('d')
+  expect bench.job.steps.is_empty()
+}
+
+test "giving up takes a yes" {
+  expect typed("sy").job.is_over() and typed("sy").job.steps.is_empty()
+  for keys in ["s", "y", "ss", "sny", "my"] { expect not typed(keys).job.is_over() }
+}
