@@ -23,6 +23,7 @@ pub type Bench {
   // The last key, if it meant nothing.
   pub readonly mistyped: Char? = none,
 }
+  claim if @job.is_over() { @prompt is :next_action }
 
 pub fn Bench.new(number: JobNumber) -> Bench {
   order = catalog.order(number)
@@ -40,16 +41,14 @@ pub fn Action.on(self, block: Block) -> Test? {
 }
 
 // The test that this key completes.
-fn Prompt.test_for(self, radio: Radio, key: Char) -> Test? {
-  :target(action) = self else return none
-  action.on(try block_named(radio, key))
+fn Bench.test_for(self, key: Char) -> Test? {
+  :target(action) = @prompt else return none
+  action.on(try block_named(@job.radio, key))
 }
 
 pub fn Bench.press(edit self, key: Char) {
-  require not @job.is_over()
-
   // A key that completes an action is charged for that action once, and any other key is free.
-  claim match (old @prompt).test_for(@job.radio, key) {
+  claim match (old self).test_for(key) {
     some(test) => bench_minutes(@job.steps) == bench_minutes(old @job.steps) + minutes_for(test)
       and @job.steps.size == old @job.steps.size + 1
     none => @job.steps == old @job.steps
@@ -59,9 +58,11 @@ pub fn Bench.press(edit self, key: Char) {
   claim if @job.steps != old @job.steps { old @prompt is :target(_) and @prompt is :next_action }
   claim if @mistyped is not none { identical(@job, old @job) }
 
+  if @job.is_over() { return }
+
   @mistyped = none
   lower = key.lower_ascii()
-  if @prompt.test_for(@job.radio, key) is some(test) {
+  if @test_for(key) is some(test) {
     @job.perform(test)
     @prompt = :next_action
   } else if @prompt is :give_up {

@@ -1,10 +1,7 @@
 // Job 30000 has seven stages, A to G. Its fault is that valve D is dead.
 fn typed(keys: Str) -> Bench {
   var bench = Bench.new(30_000)
-  for key in keys.chars {
-    if not bench.job.is_over() { bench.press(key) }
-  }
-
+  for key in keys.chars { bench.press(key) }
   bench
 }
 
@@ -25,7 +22,7 @@ test "a mistyped key is free, and the question stays open" {
 
 expect tests_from("mmmbbb") == [:measure(:stage(:mixer))]
 expect tests_from("rmb") == [:measure(:stage(:mixer))]
-expect typed("rd").job.is_repaired()
+expect typed("rd").job.is_repaired() and tests_from("rdma").size == 1
 
 test "an action can be canceled" {
   var bench = typed("r")

@@ -3,21 +3,32 @@
 // Runs the trainer on the terminal until the user quits.
 import cli
 import io
+import random
 import screen_io { ScreenIo }
 import terminal
 import extra/term_ui as ui
+import ./bench { Bench }
+import ./catalog { JobNumber, Level }
 import ./view
 
 // Practice finding the one fault in an invented valve radio.
-data Options is cli.Cli {}
+data Options {
+  job: JobNumber?,  // Start on this job. The same number always gives the same radio and fault.
+}
+
+Options is cli.Cli { job as "JOB" }
 
 // How long the program has to finish after a signal such as SIGTERM.
 const time_to_stop = 5s
 
 // Takes over the terminal, runs the view until it ends, and then puts the terminal back.
-fn run_on_screen() -> ui.Ending {
+fn run_on_screen(edit bench: Bench) -> ui.Ending {
   (ending, received) = terminal.full_screen(time_to_stop, screen => with ScreenIo = screen.io() {
-    ui.run_without_undo((edit provider) => with ui.View = edit provider { view.show() })
+    ui.run(
+      edit bench,
+      ui.Options { uses_alt: false, uses_mouse: false },
+      (edit draft, edit provider) => with ui.View = edit provider { view.show(edit draft) },
+    )
   })
 
   // If a signal stopped the program, it exits by that signal once main has returned.
@@ -26,8 +37,10 @@ fn run_on_screen() -> ui.Ending {
 }
 
 fn main() -> u8 {
-  _ = cli.read<Options>("dead-stage") catch e { return cli.report(e) }
-  ending = run_on_screen() catch e {
+  options = cli.read<Options>("dead-stage") catch e { return cli.report(e) }
+  var rng = random.new(Random.below(Int.max_value()))
+  var bench = Bench.new(options.job else Level.kitchen.any_job(edit rng))
+  ending = run_on_screen(edit bench) catch e {
     return io.report(1, "dead-stage: can't use the terminal: {e}")
   }
 

@@ -1,0 +1,124 @@
+// The screen on which a job is done. It doesn't list the suspects, since that's the apprentice's
+// work.
+import extra/term_ui as ui
+import extra/tui { Run, Style }
+import ./bench { Action, Bench, give_up_key }
+import ./diagram { reading_style }
+import ./job { bench_minutes }
+import ./radio { minutes_for }
+import ./widgets { bold, dim, plain, styled }
+import ./words { block_named, fault_text, letter, reading_text, test_text }
+
+pub fn show(edit bench: Bench) {
+  handle_keys(edit bench)
+
+  job = bench.job
+  faulty = job.revealed_fault().map(fault => fault.block())
+  widgets.header(bench, "Bench time {bench_minutes(job.steps)} min")
+  widgets.centered(diagram.draw(job.radio, job.steps, block => if faulty == block {
+    :faulty
+  } else {
+    :plain
+  }))
+
+  ui.row(() => {
+    notebook(bench)
+    price_list()
+  })
+
+  ui.styled_text(prompt(bench), wraps: false)
+}
+
+fn handle_keys(edit bench: Bench) {
+  if bench.job.is_over() { return }
+
+  if bench.prompt is :next_action {
+    for action in Action.all {
+      if ui.is_pressed(:char(action.key), help: action.name) { bench.press(action.key) }
+    }
+
+    if ui.is_pressed(:char(give_up_key), help: "give up") { bench.press(give_up_key) }
+  } else if ui.is_pressed(:escape, help: "cancel") or ui.is_pressed(:backspace) {
+    bench.cancel()
+  }
+}
+
+// Takes any other character, so call this after every other shortcut.
+pub fn handle_typing(edit bench: Bench) {
+  ui.on_event(event => {
+    :key(:char(key), :plain) = event else return false
+    bench.press(key)
+    true
+  })
+}
+
+fn notebook(bench: Bench) {
+  steps = bench.job.steps
+  ui.panel("Notebook", width: :fill, height: :fill, padding: (1, 0), () => {
+    if steps.is_empty() {
+      ui.text(
+        "The customer says that it's gone silent. One valve is at fault. Find it and"
+          + " replace it, in as little bench time as you can."
+      )
+      return
+    }
+
+    ui.scroll_list("notebook", steps.size, follows_end: true, takes_focus: false, at => {
+      step = steps[at]
+      ui.styled_text([
+        styled("{at + 1}  ".pad_start(4), dim),
+        plain(test_text(bench.job.radio, step.test).pad_end(17)),
+        styled(reading_text(step.reading).pad_end(13), reading_style(step.reading)),
+        styled("{minutes_for(step.test)} min".pad_start(6), dim),
+      ])
+    })
+  })
+}
+
+fn price_list() {
+  ui.panel("Bench time", width: :fixed(31), padding: (1, 0), () => {
+    price("Measure a voltage", minutes_for(:measure(:rectifier)))
+    price("Measure a signal", minutes_for(:measure(:stage(:output))))
+    price("Inject a signal", minutes_for(:inject(:output)))
+    price("Replace a valve", minutes_for(:replace(:rectifier)))
+    ui.label("✓ good  ~ weak  ✗ nothing", style: dim)
+    ui.label("↓ marks an injection", style: dim)
+  })
+}
+
+fn price(title: Str, minutes: Int) { ui.label(title.pad_end(21) + "{minutes} min".pad_start(6)) }
+
+fn prompt(bench: Bench) -> List<Run> {
+  radio = bench.job.radio
+  if bench.job.revealed_fault() is some(fault) {
+    outcome = if bench.job.is_repaired() {
+      styled("It plays! ", Style { color: :green, bold: true })
+    } else {
+      styled("You gave up. ", bold)
+    }
+
+    return [outcome, plain("The fault: {fault_text(radio, fault)}.")]
+  }
+
+  question = match bench.prompt {
+    :next_action => "What next?"
+    :give_up => "Give up, and see the fault? (y or n)"
+    :target(action) => {
+      targets = radio.blocks().filter(block => action.on(block) is not none)
+      "{action.question} ({targets.map(block => "{letter(radio, block)}").join(" ")})"
+    }
+  }
+
+  [styled("{question} ", bold), styled(complaint(bench), Style { color: :yellow })]
+}
+
+fn complaint(bench: Bench) -> Text {
+  key = bench.mistyped else return ""
+  if bench.prompt is :next_action { return "Press m, i or r first, and then a letter." }
+
+  if block_named(bench.job.radio, key) is none {
+    "This set has no '{key}'."
+  } else {
+    "Not into a power supply."
+  }
+}

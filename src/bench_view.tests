@@ -1,0 +1,64 @@
+import ./catalog
+import ./player { Player }
+
+// Job 30000 has seven stages, A to G. Its fault is that valve D is dead.
+fn screen_after(keys: Str) -> Text {
+  var player = Player.new(30_000)
+  player.type_keys(keys)
+}
+
+test "each reading goes in the notebook, and the time adds up" {
+  screen = screen_after("mbIAmxra")
+  for line in [
+    "Job 30000: Tansley Pilgrim console",
+    "Bench time 18 min",
+    "1  measure at B     clear signal  3 min",
+    "2  inject at A      no sound      3 min",
+    "3  measure at X     full voltage  2 min",
+    "4  replace valve A  still silent 10 min",
+  ] {
+    expect screen.contains(line)
+  }
+}
+
+expect screen_after("i").contains("Inject a signal at which point? (A B C D E F G)")
+expect screen_after("ix").contains("Not into a power supply.")
+expect screen_after("mh").contains("This set has no 'h'.")
+expect screen_after("b").contains("Press m, i or r first")
+expect screen_after("r\x1bd").contains("Bench time 0 min")
+expect screen_after("sy").contains("You gave up. The fault: valve D, in the second IF")
+
+test "the repair ends the job, and nothing is charged after it" {
+  screen = screen_after("rdmara")
+  expect screen.contains("It plays! The fault: valve D") and screen.contains("Bench time 10 min")
+}
+
+test "the notebook follows a long job, and scrolls back" {
+  expect screen_after("ma".repeat(30)).contains("30  measure at A")
+  expect screen_after("ma".repeat(9) + "\x1b[5~").contains(" 1  measure at A")
+}
+
+test "q doesn't quit in the middle of an action" {
+  var player = Player.new(30_000)
+  _ = player.type_keys("mq")
+  expect not player.session.has_quit()
+  _ = player.type_keys("\x1bq")
+  expect player.session.has_quit()
+}
+
+test "q quits after the repair, whatever was pressed since" {
+  var player = Player.new(30_000)
+  _ = player.type_keys("rdmq")
+  expect player.session.has_quit()
+}
+
+test "jobs with the same radio look the same, whatever their faults" {
+  var seen = Map<Text, Text>()
+  for number in 10_000..10_200 {
+    var player = Player.new(number)
+    below_header = player.type_keys("r").lines()[1..].join("\n")
+    expect seen.get_or_insert("{catalog.order(number).radio}", below_header) == below_header
+  }
+
+  expect seen.size < 20
+}

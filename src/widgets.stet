@@ -1,0 +1,25 @@
+// Parts that the bench and the replay both show.
+import extra/term_ui as ui
+import extra/tui { Frame, Run, Style }
+import ./bench { Bench }
+import ./catalog { level_of }
+
+pub const bold = Style { bold: true }
+pub const dim = Style { dim: true }
+
+pub fn plain(text: Str) -> Run { Run { text } }
+pub fn styled(text: Str, style: Style) -> Run { Run { text, style } }
+
+pub fn header(bench: Bench, status: Str) {
+  ui.row(padding: (1, 0), style: Style { reverse: true }, () => {
+    ui.label("Job {bench.number}: {bench.model} {level_of(bench.number).title}")
+    ui.spacer()
+    ui.label(status, style: bold)
+  })
+}
+
+pub fn centered(picture: Frame) {
+  ui.canvas(height: :fixed(picture.rows), (edit frame) => {
+    frame.put_frame(max(frame.columns - picture.columns, 0) / 2, 0, picture)
+  })
+}
