@@ -9,7 +9,7 @@ import terminal
 import extra/term_ui as ui
 import ./bench { Bench }
 import ./catalog { JobNumber, Level }
-import ./view
+import ./view { Screen }
 
 // Practice finding the one fault in an invented valve radio.
 data Options {
@@ -22,10 +22,10 @@ Options is cli.Cli { job as "JOB" }
 const time_to_stop = 5s
 
 // Takes over the terminal, runs the view until it ends, and then puts the terminal back.
-fn run_on_screen(edit bench: Bench) -> ui.Ending {
+fn run_on_screen(edit current: Screen) -> ui.Ending {
   (ending, received) = terminal.full_screen(time_to_stop, screen => with ScreenIo = screen.io() {
     ui.run(
-      edit bench,
+      edit current,
       ui.Options { uses_alt: false, uses_mouse: false },
       (edit draft, edit provider) => with ui.View = edit provider { view.show(edit draft) },
     )
@@ -39,8 +39,8 @@ fn run_on_screen(edit bench: Bench) -> ui.Ending {
 fn main() -> u8 {
   options = cli.read<Options>("dead-stage") catch e { return cli.report(e) }
   var rng = random.new(Random.below(Int.max_value()))
-  var bench = Bench.new(options.job else Level.kitchen.any_job(edit rng))
-  ending = run_on_screen(edit bench) catch e {
+  var current = Screen.bench(Bench.new(options.job else Level.kitchen.any_job(edit rng)))
+  ending = run_on_screen(edit current) catch e {
     return io.report(1, "dead-stage: can't use the terminal: {e}")
   }
 

@@ -124,18 +124,16 @@ pub fn review(job: Job) -> List<Review> {
   reviews
 }
 
-// How an old hand would do the job: the best probe each time, and a swap only when it's certain.
-// The fault only supplies the readings.
+// What an old hand would do next: the best probe, or a swap once it's certain.
+pub fn best_step(radio: Radio, suspects: [Fault]) -> Test {
+  if certain_block(suspects) is some(block) { :replace(block) } else { best_probe(radio, suspects) }
+}
+
+// How an old hand would do the whole job. The fault only supplies the readings.
 pub fn old_hand(radio: Radio, fault: Fault) -> List<Step> {
   var job = Job.new(radio, fault), suspects = radio.faults()
   while not job.is_over() {
-    test: Test = if certain_block(suspects) is some(block) {
-      :replace(block)
-    } else {
-      best_probe(radio, suspects)
-    }
-
-    job.perform(test)
+    job.perform(best_step(radio, suspects))
     suspects = narrowed(radio, suspects, job.steps[job.steps.size - 1])
   }
 

@@ -1,0 +1,189 @@
+// The screen that goes back over a finished job. It has a page for the start, one for each step,
+// and a summary.
+import extra/term_ui as ui
+import extra/tui { Run, Style }
+import ./bench { Bench }
+import ./deduction { outcomes, total_left }
+import ./diagram { Mark, reading_style }
+import ./job { bench_minutes }
+import ./radio { Block, Fault, Radio, Test, minutes_for }
+import ./replay { Review }
+import ./widgets { bold, dim, plain, styled }
+import ./words { fault_text, letter, reading_text, suspects_text, test_text }
+
+pub type Replay { bench: Bench, fault: Fault, reviews: Frozen<List<Review>>, page: Size = 0 }
+
+// There's no replay until the job is over.
+pub fn Replay.of(bench: Bench) -> Replay? {
+  fault = try bench.job.revealed_fault()
+  Replay { bench, fault, reviews: Frozen.of(replay.review(bench.job)) }
+}
+
+fn Replay.summary_page(self) -> Size { @reviews.value.size + 1 }
+
+pub fn show(edit state: Replay) {
+  handle_keys(edit state)
+
+  steps = state.bench.job.steps.first_items(state.page)
+  widgets.header(state.bench, "Replay, at {bench_minutes(steps)} min")
+  widgets.centered(diagram.draw(state.bench.job.radio, steps, block => state.mark(block)))
+
+  if state.page == 0 {
+    start_page(state.bench.job.radio)
+  } else if state.page == state.summary_page() {
+    summary_page(state)
+  } else {
+    step_page(state)
+  }
+}
+
+fn handle_keys(edit state: Replay) {
+  if state.page < state.summary_page() {
+    if ui.is_pressed(:right, help: "next") or ui.is_pressed(:enter) or ui.is_pressed(:char(' ')) {
+      state.page += 1
+    }
+
+    if ui.is_pressed(:end, help: "summary") { state.page = state.summary_page() }
+  }
+
+  if state.page > 0 {
+    if ui.is_pressed(:left, help: "back") or ui.is_pressed(:backspace) { state.page -= 1 }
+    if ui.is_pressed(:home, help: "start") { state.page = 0 }
+  }
+}
+
+fn Replay.mark(self, block: Block) -> Mark {
+  if @page == 0 { return :suspect }
+  if @page == @summary_page() {
+    return if block == @fault.block() { :faulty } else { :plain }
+  }
+
+  review = @reviews.value[@page - 1]
+  if review.after.any(fault => fault.block() == block) {
+    if review.step.reading is :cured { :faulty } else { :suspect }
+  } else if review.before.any(fault => fault.block() == block) {
+    :just_cleared
+  } else {
+    :cleared
+  }
+}
+
+fn page(title: Str, children: fn()) { ui.panel(title, height: :fill, padding: (1, 0), children) }
+
+fn suspects_line(radio: Radio, suspects: [Fault], suffix: Str) {
+  ui.styled_text([
+    styled("{suspects.size.with_noun("suspect", "suspects")}{suffix}: ", Mark.suspect.style),
+    plain(suspects_text(radio, suspects)),
+  ])
+}
+
+fn start_page(radio: Radio) {
+  page("Before your first test", () => {
+    suspects_line(radio, radio.faults(), "")
+    ui.label("")
+    ui.text(
+      "Each test is judged by what you knew when you chose it. Its bars show how many suspects"
+        + " would have given each reading. The more evenly a test splits them, the fewer it leaves"
+        + " on average."
+    )
+    ui.label("")
+    ui.styled_text([
+      styled("(A)? still a suspect    ", Mark.suspect.style),
+      styled("(A)- just cleared    ", Mark.just_cleared.style),
+      styled("(A)! the fault", Mark.faulty.style),
+    ])
+  })
+}
+
+fn step_page(state: Replay) {
+  radio = state.bench.job.radio
+  review = state.reviews.value[state.page - 1]
+  action = "{test_text(radio, review.step.test)}, {reading_text(review.step.reading)}"
+  page("Step {state.page} of {state.reviews.value.size}: {action}", () => {
+    ui.styled_text(verdict_line(review))
+    suspects_line(radio, review.after, " left")
+    ui.row(gap: 2, () => {
+      ui.column(width: :fill, () => forecast(radio, review.before, "Your choice", review.step.test))
+      ui.column(width: :fill, () => advice(radio, review))
+    })
+  })
+}
+
+fn verdict_line(review: Review) -> List<Run> {
+  count = review.before.size
+  (word, color, reason): (Str, tui.Color, Text) = match review.verdict {
+    :useful => ("Useful", :green, "It cleared {count - review.after.size} of {count} suspects.")
+    :wasted if count == 1 => ("Wasted", :red, "The only suspect was bound to give that reading.")
+    :wasted => ("Wasted", :red, "All {count} suspects would have given the same reading.")
+    :lucky_repair => ("Lucky", :yellow, "It plays, but the fault could have been in another valve.")
+    :sure_repair => ("Repaired", :green, "Your tests had ruled out every other valve.")
+  }
+
+  [styled("{word}. ", Style { color, bold: true }), plain(reason)]
+}
+
+fn advice(radio: Radio, review: Review) {
+  match review.advice {
+    :more_informative(test) => forecast(radio, review.before, "More informative", test)
+    :quicker(test) => forecast(radio, review.before, "As good, and quicker", test)
+    :replace(block) => {
+      ui.label("Better: replace valve {letter(radio, block)}", style: bold)
+      ui.text("Every suspect was in that valve, so there was no need to test any more.")
+    }
+    :nothing_better if review.verdict is :sure_repair => {}
+    :nothing_better => {
+      ui.label("Well chosen", style: bold)
+      ui.text("No other measurement or injection would have been more informative.")
+    }
+  }
+}
+
+// Charts how a test would split the suspects, with a square for each.
+fn forecast(radio: Radio, suspects: [Fault], title: Str, test: Test) {
+  ui.label("{title}: {test_text(radio, test)}", style: bold)
+  for outcome in outcomes(radio, suspects, test).entry_list().sorted_by(each => -each.value) {
+    ui.styled_text([
+      plain(reading_text(outcome.key).pad_end(13)),
+      styled("■".repeat(outcome.value), reading_style(outcome.key)),
+      plain(" {outcome.value}"),
+    ])
+  }
+
+  average = F64(total_left(radio, suspects, test)) / F64(suspects.size)
+  ui.label("Leaves {average.to_fixed(1)} on average, in {minutes_for(test)} min", style: dim)
+}
+
+fn summary_page(state: Replay) {
+  radio = state.bench.job.radio
+  route = replay.old_hand(radio, state.fault)
+  page("Summary", () => {
+    ui.label("The fault: {fault_text(radio, state.fault)}.", style: bold)
+    ui.label("")
+    ui.text(own_summary(state))
+    ui.label("")
+    ui.text(
+      "An old hand, who never guesses, takes {bench_minutes(route)} min: "
+        + route.map(step => test_text(radio, step.test)).join(", ")
+        + "."
+    )
+  })
+}
+
+fn own_summary(state: Replay) -> Text {
+  job = state.bench.job
+  reviews = state.reviews.value
+  wasted = reviews.filter(each => each.verdict is :wasted).map(each => each.step)
+  waste = if wasted.is_empty() {
+    "none wasted"
+  } else {
+    "{wasted.size} wasted ({bench_minutes(wasted)} min)"
+  }
+
+  effort =
+    "{bench_minutes(job.steps)} min and {job.steps.size.with_noun("step", "steps")}, with {waste}"
+  if job.is_repaired() { return "You repaired it in {effort}." }
+
+  suspects = reviews.last()?.after else job.radio.faults()
+  "You gave up after {effort}. With {suspects.size.with_noun("suspect", "suspects")} left, the"
+    + " next step was to {test_text(job.radio, replay.best_step(job.radio, suspects))}."
+}
