@@ -3,13 +3,11 @@
 // Runs the trainer on the terminal until the user quits.
 import cli
 import io
-import random
 import screen_io { ScreenIo }
 import terminal
 import extra/term_ui as ui
-import ./bench { Bench }
-import ./catalog { JobNumber, Level }
-import ./view { Screen }
+import ./catalog { JobNumber }
+import ./view { App }
 
 // Practice finding the one fault in an invented valve radio.
 data Options {
@@ -22,10 +20,10 @@ Options is cli.Cli { job as "JOB" }
 const time_to_stop = 5s
 
 // Takes over the terminal, runs the view until it ends, and then puts the terminal back.
-fn run_on_screen(edit current: Screen) -> ui.Ending {
+fn run_on_screen(edit app: App) -> ui.Ending {
   (ending, received) = terminal.full_screen(time_to_stop, screen => with ScreenIo = screen.io() {
     ui.run(
-      edit current,
+      edit app,
       ui.Options { uses_alt: false, uses_mouse: false },
       (edit draft, edit provider) => with ui.View = edit provider { view.show(edit draft) },
     )
@@ -38,9 +36,8 @@ fn run_on_screen(edit current: Screen) -> ui.Ending {
 
 fn main() -> u8 {
   options = cli.read<Options>("dead-stage") catch e { return cli.report(e) }
-  var rng = random.new(Random.below(Int.max_value()))
-  var current = Screen.bench(Bench.new(options.job else Level.kitchen.any_job(edit rng)))
-  ending = run_on_screen(edit current) catch e {
+  var app = App.new(Random.below(Int.max_value()), options.job)
+  ending = run_on_screen(edit app) catch e {
     return io.report(1, "dead-stage: can't use the terminal: {e}")
   }
 

@@ -1,21 +1,36 @@
 // Chooses the screen, and handles the keys that lead from one to another.
+import random
 import extra/term_ui as ui
 import ./bench { Bench }
 import ./bench_view
+import ./catalog { JobNumber }
+import ./help_view
+import ./menu_view
 import ./replay_view { Replay }
 
-pub type Screen = bench(Bench) | replay(Replay)
+type Screen = menu | bench(Bench) | replay(Replay)
+
+pub type App { rng: random.Rng, screen: Screen, shows_help: Bool = false }
 
 const min_columns = 80
 const min_rows = 24
 
-pub fn show(edit screen: Screen) {
+// Starts on the given job, or else at the menu. The seed decides which jobs the menu gives.
+pub fn App.new(seed: Int, job: JobNumber?) -> App {
+  App {
+    rng: random.new(seed),
+    screen: if job is some(number) { :bench(Bench.new(number)) } else { :menu },
+  }
+}
+
+pub fn show(edit app: App) {
   ui.with_size((columns, rows) => {
     if columns < min_columns or rows < min_rows {
       ui.text("Find the Dead Stage needs {min_columns} columns and {min_rows} rows.")
       quit_key()
-    } else if show_screen(edit screen) is some(next) {
-      screen = next
+    } else {
+      if show_screen(edit app) is some(next) { app.screen = next }
+      if app.shows_help and help_view.show() { app.shows_help = false }
     }
 
     ui.key_help()
@@ -23,24 +38,37 @@ pub fn show(edit screen: Screen) {
 }
 
 // Returns the screen to go to, if a key asks for one.
-fn show_screen(edit screen: Screen) -> Screen? {
-  match edit screen {
+fn show_screen(edit app: App) -> Screen? {
+  match edit app.screen {
+    :menu => {
+      if menu_view.show() is some(level) { return :bench(Bench.new(level.any_job(edit app.rng))) }
+      common_keys(edit app.shows_help)
+    }
     :bench(bench) => {
       bench_view.show(edit bench)
-      if bench.job.is_over() and ui.is_pressed(:enter, help: "replay the job") {
-        return Screen.replay(try Replay.of(bench))
+      if bench.job.is_over() {
+        if ui.is_pressed(:enter, help: "replay the job") { return :replay(try Replay.of(bench)) }
+        if asks_for_new_job() { return :menu }
       }
 
-      if bench.prompt is :next_action { quit_key() }
+      if bench.prompt is :next_action { common_keys(edit app.shows_help) }
       bench_view.handle_typing(edit bench)
     }
     :replay(replay) => {
       replay_view.show(edit replay)
-      quit_key()
+      if asks_for_new_job() { return :menu }
+      common_keys(edit app.shows_help)
     }
   }
 
   none
+}
+
+fn asks_for_new_job() -> Bool { ui.is_pressed(:char('n'), help: "new job") }
+
+fn common_keys(edit shows_help: Bool) {
+  if ui.is_pressed(:char('?'), help: "help") { shows_help = true }
+  quit_key()
 }
 
 fn quit_key() {

@@ -7,3 +7,35 @@ test "a small terminal gets a notice, and the job waits until it's larger" {
   player.session.resize((80, 24))
   expect player.type_keys("").contains("Bench time 0 min")
 }
+
+test "the menu gives a job of the level that's picked" {
+  (key, heading) = each(("1", "Job 1"), ("2", "Job 2"), ("3", "Job 3"))
+  var player = Player.new(none)
+  expect player.type_keys("").contains("Find the Dead Stage")
+  expect player.type_keys(key).contains(heading)
+}
+
+test "n leads to another job, but only when this one is over" {
+  var player = Player.new(none)
+  first = player.type_keys("1")
+  expect player.type_keys("n").contains("What next?")
+  expect player.type_keys(each("syn", "sy\rn")).contains("Which will you take?")
+  expect player.type_keys("1").lines()[0] != first.lines()[0]
+}
+
+test "the help is free, and keys don't reach the job behind it" {
+  var player = Player.new(30_000)
+  before = player.type_keys("mb")
+  help = player.type_keys("?rd")
+  expect help.contains("How to find the fault") and help.contains("A new valve cures the set")
+  expect player.type_keys(each("\x1b", "\r", "?", "q")) == before
+  expect not player.session.has_quit()
+}
+
+test "any keys give a screen that isn't cut short" (choices: [u8; 40]) {
+  keys = ["1", "3", "m", "i", "r", "a", "b", "g", "w", "z", "sy", "n", "?", "\r", "\x7f", "\x1b[D"]
+  var player = Player.new(none)
+  for choice in choices {
+    expect not player.type_keys(keys[choice % keys.size]).contains("…")
+  }
+}

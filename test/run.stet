@@ -29,6 +29,15 @@ fn main() {
   wait_for(terminal, edit screen, "Job 30000")
   terminal.add("mcrd".bytes)
   wait_for(terminal, edit screen, "It plays!")
+  terminal.add("\r\r".bytes)
+  wait_for(terminal, edit screen, "Useful. It cleared 14 of 18 suspects.")
+
+  // A far longer job than anyone would do.
+  terminal.add("n3".bytes)
+  for _ in 0..10 { terminal.add("mw".repeat(100).bytes) }
+  wait_for(terminal, edit screen, "Bench time 2000 min")
+  terminal.add("sy\r\x1b[F".bytes)
+  wait_for(terminal, edit screen, "999 wasted")
   terminal.add("q".bytes)
 
   // Read to the end, since it can't end while the terminal's buffer is full.

@@ -1,0 +1,47 @@
+// Tells the apprentice all that the replay assumes they know.
+import extra/term_ui as ui
+import ./widgets { bold }
+
+const topics: List<(Text, Text)> = [
+  (
+    "The set",
+    "The signal passes from left to right. Each block has a valve, and a test point at its output"
+      + " with the same letter. The rectifier feeds the supplies, and each supply powers the stages"
+      + " on its rail. Wires join only at a ●.",
+  ),
+  (
+    "The fault",
+    "One valve is at fault. A dead valve passes nothing, and a stage with no power passes nothing"
+      + " either. In a console, a stage's valve may be shorted instead. That passes nothing too, and"
+      + " drags its supply low, so the other stages on that rail only pass a faint signal.",
+  ),
+  (
+    "Measure",
+    "A signal tells you about every stage before the point. A mixer needs its oscillator as well. W, X, Y and Z give a voltage.",
+  ),
+  (
+    "Inject",
+    "A test signal stands in for all that feeds the point. The sound from the speaker tells you about all the other stages.",
+  ),
+  ("Replace", "A new valve cures the set if the old one was at fault."),
+]
+
+// Returns whether a key has closed it.
+pub fn show() -> Bool {
+  var is_closed = false
+  ui.dialog("help", "How to find the fault", width: :fixed(78), gap: 1, () => {
+    for (title, explanation) in topics {
+      ui.row(() => {
+        ui.label(title, style: bold, width: :fixed(11))
+        ui.text(explanation, width: :fill)
+      })
+    }
+
+    is_closed = ui.is_pressed(:escape, help: "close")
+      or ui.is_pressed(:enter)
+      or ui.is_pressed(:char('?'))
+      or ui.is_pressed(:char('q'))
+  })
+
+  is_closed
+}
