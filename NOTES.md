@@ -11,3 +11,13 @@
 4. A test that the replay calls more informative really is, judged by what I knew then and not by hindsight.
 5. I can find every fault by testing, and the set plays again when I replace the faulty valve, and only then.
 6. I'm charged bench time once for each action, and never for a mistyped key.
+
+## Other rules
+- Every one of a radio's faults is equally likely to be the hidden one.
+- Only a console's valves can short, and only those in its signal stages. A valve that's dead and the same valve shorted count as two suspects.
+- A new valve is always good, and no action causes a second fault.
+- The suspects aren't shown until the job is over.
+- A repeated test or swap is allowed, and is charged again.
+- A repair is called lucky if another valve was still under suspicion.
+- The old hand takes the most informative test each time, and swaps only when certain. That isn't always the quickest way, so it can be beaten.
+- Nothing is saved. Quitting drops the job without asking, and its number starts it afresh.
