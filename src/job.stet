@@ -14,9 +14,20 @@ pub type Job {
   claim every step in @steps { step.reading == @radio.reading(@fault, step.test) }
   // The fault is fixed before the first test.
   claim every method { @fault == old @fault and identical(@radio, old @radio) }
+  // No step is ever dropped or rewritten.
+  claim every method { (old @steps).is_prefix_of(@steps) }
+  // Nobody can see the fault and then go on testing.
+  claim every method {
+    if (old self).is_over() { @is_over() and @steps == old @steps }
+  }
+
+// Lets other modules' claims name the fault. Their code can't call this.
+pub spec fn Job.hidden_fault(self) -> Fault { @fault }
 
 pub fn Job.new(take radio: Radio, fault: Fault) -> Job {
   require radio.faults().has(fault)
+  claim identical(result.radio, old radio) and result.fault == fault
+  claim result.steps.is_empty() and not result.is_over()
 
   Job { radio, fault }
 }
@@ -27,9 +38,15 @@ pub fn Job.is_repaired(self) -> Bool {
   @steps.any(step => step.reading is :cured)
 }
 
-pub fn Job.is_over(self) -> Bool { @has_given_up or @is_repaired() }
+pub fn Job.is_over(self) -> Bool {
+  claim result == (@has_given_up or @steps.any(step => step.test == :replace(@fault.block())))
+
+  @has_given_up or @is_repaired()
+}
 
 pub fn Job.revealed_fault(self) -> Fault? {
+  claim if @is_over() { result == @fault } else { result is none }
+
   if @is_over() { @fault } else { none }
 }
 

@@ -80,8 +80,8 @@ pub fn review(job: Job) -> List<Review> {
   }
 
   // The real fault is never crossed off.
-  claim if job.revealed_fault() is some(real) {
-    every each in result { each.after.has(real) }
+  claim every each in result {
+    each.before.has(job.hidden_fault()) and each.after.has(job.hidden_fault())
   }
 
   // Apart from the repair, a test is wasted just when all the suspects would have read the same.
