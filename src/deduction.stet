@@ -2,8 +2,38 @@
 import ./job { Step }
 import ./radio { Block, Fault, Radio, Reading, Test, minutes_for }
 
+// How many suspects are left after the test, if `real` is the fault.
+pub spec fn left_if(radio: Radio, suspects: [Fault], test: Test, real: Fault) -> Int {
+  suspects.count(fault => radio.reading(fault, test) == radio.reading(real, test))
+}
+
+// The same, added up over every fault that could be the real one.
+pub spec fn left_overall(radio: Radio, suspects: [Fault], test: Test) -> Int {
+  suspects.sum(real => left_if(radio, suspects, test, real))
+}
+
+// Whether no measurement or injection leaves fewer suspects, or as few in less time.
+pub spec fn is_unbeaten(radio: Radio, suspects: [Fault], chosen: Test) -> Bool {
+  left = left_overall(radio, suspects, chosen)
+  every test in radio.probes() {
+    left < left_overall(radio, suspects, test)
+      or (left == left_overall(radio, suspects, test) and minutes_for(chosen) <= minutes_for(test))
+  }
+}
+
+// Whether there are suspects, and they're all in this block's valve.
+pub spec fn all_in(suspects: [Fault], block: Block) -> Bool {
+  suspects.size > 0 and every fault in suspects { fault.block() == block }
+}
+
 // The suspects that would give this reading.
 pub fn narrowed(radio: Radio, suspects: [Fault], step: Step) -> List<Fault> {
+  claim every real: Fault {
+    if radio.reading(real, step.test) == step.reading {
+      result.size == left_if(radio, suspects, step.test, real)
+    }
+  }
+
   suspects.filter(fault => radio.reading(fault, step.test) == step.reading)
 }
 
@@ -21,6 +51,8 @@ pub fn all_read_alike(radio: Radio, suspects: [Fault], test: Test) -> Bool {
 // would leave. Divided by the number of suspects, that's how many it leaves on average. The lower
 // it is, the more informative the test.
 pub fn total_left(radio: Radio, suspects: [Fault], test: Test) -> Int {
+  claim result == left_overall(radio, suspects, test)
+
   readings = suspects.map(fault => radio.reading(fault, test))
   readings.sum(real => readings.count(reading => reading == real))
 }
@@ -28,9 +60,7 @@ pub fn total_left(radio: Radio, suspects: [Fault], test: Test) -> Int {
 // The most informative measurement or injection, and the quickest of those that tie.
 pub fn best_probe(radio: Radio, suspects: [Fault]) -> Test {
   claim radio.probes().has(result)
-  claim every test in radio.probes() {
-    total_left(radio, suspects, result) <= total_left(radio, suspects, test)
-  }
+  claim is_unbeaten(radio, suspects, result)
 
   radio.probes().min_by(test => (total_left(radio, suspects, test), minutes_for(test)))
     else panic("every radio has a rectifier to measure")
@@ -38,9 +68,7 @@ pub fn best_probe(radio: Radio, suspects: [Fault]) -> Test {
 
 // The valve to replace, if every suspect is in the same one.
 pub fn certain_block(suspects: [Fault]) -> Block? {
-  claim if result is some(block) {
-    every fault in suspects { fault.block() == block }
-  }
+  claim every block: Block { (result == block) == all_in(suspects, block) }
 
   block = (try suspects.first()).block()
   if suspects.all(fault => fault.block() == block) { block } else { none }
@@ -48,6 +76,10 @@ pub fn certain_block(suspects: [Fault]) -> Block? {
 
 // How many suspects would give each reading that the test could have.
 pub fn outcomes(radio: Radio, suspects: [Fault], test: Test) -> Map<Reading, Int> {
+  claim every reading: Reading {
+    (result.get(reading) else 0) == suspects.count(fault => radio.reading(fault, test) == reading)
+  }
+
   var counts = Map<Reading, Int>()
   for fault in suspects { counts.increment(radio.reading(fault, test)) }
   counts
