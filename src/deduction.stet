@@ -26,6 +26,10 @@ pub spec fn all_in(suspects: [Fault], block: Block) -> Bool {
   suspects.size > 0 and every fault in suspects { fault.block() == block }
 }
 
+pub spec fn is_certain(suspects: [Fault]) -> Bool {
+  suspects.first() is some(first) and all_in(suspects, first.block())
+}
+
 // The suspects that would give this reading.
 pub fn narrowed(radio: Radio, suspects: [Fault], step: Step) -> List<Fault> {
   claim every real: Fault {

@@ -1,5 +1,8 @@
 // Goes back over a job, and judges each step by what was known when it was taken.
-import ./deduction { all_read_alike, best_probe, certain_block, narrowed, total_left }
+import ./deduction {
+  all_in, all_read_alike, best_probe, certain_block, is_certain, is_unbeaten, left_if, left_overall,
+  narrowed, total_left,
+}
 import ./job { Job, Step }
 import ./radio { Block, Fault, Radio, Test, minutes_for }
 
@@ -49,16 +52,27 @@ fn advice(radio: Radio, suspects: [Fault], chosen: Test) -> Advice {
   }
 }
 
+// Only one kind of advice is sound for any step.
 spec fn is_sound(radio: Radio, suspects: [Fault], chosen: Test, given: Advice) -> Bool {
-  left = total_left(radio, suspects, chosen)
+  if is_certain(suspects) {
+    return match given {
+      :replace(block) => all_in(suspects, block) and chosen != :replace(block)
+      :nothing_better => chosen is :replace(block) and all_in(suspects, block)
+      :more_informative(_) | :quicker(_) => false
+    }
+  }
+
+  left = left_overall(radio, suspects, chosen)
   match given {
-    :more_informative(test) => radio.probes().has(test) and total_left(radio, suspects, test) < left
+    :more_informative(test) => radio.probes().has(test)
+      and is_unbeaten(radio, suspects, test)
+      and left_overall(radio, suspects, test) < left
     :quicker(test) => radio.probes().has(test)
-      and total_left(radio, suspects, test) == left
+      and is_unbeaten(radio, suspects, test)
+      and left_overall(radio, suspects, test) == left
       and minutes_for(test) < minutes_for(chosen)
-    :replace(block) => every fault in suspects { fault.block() == block }
-    :nothing_better => (every fault in suspects { chosen == :replace(fault.block()) })
-      or (every test in radio.probes() { left <= total_left(radio, suspects, test) })
+    :nothing_better => is_unbeaten(radio, suspects, chosen)
+    :replace(_) => false
   }
 }
 
@@ -82,6 +96,20 @@ pub fn review(job: Job) -> List<Review> {
   // The real fault is never crossed off.
   claim every each in result {
     each.before.has(job.hidden_fault()) and each.after.has(job.hidden_fault())
+  }
+
+  // What a test's score counted for the real fault is just what the test then left.
+  claim every each in result {
+    each.after.size == left_if(job.radio, each.before, each.step.test, job.hidden_fault())
+  }
+
+  // The swap that cures the set is lucky if another valve was under suspicion, and otherwise sure.
+  // No other step is called a repair.
+  claim every each in result {
+    faulty = job.hidden_fault().block()
+    is_cure = each.step.test == :replace(faulty)
+    (each.verdict is :lucky_repair) == (is_cure and not all_in(each.before, faulty))
+      and (each.verdict is :sure_repair) == (is_cure and all_in(each.before, faulty))
   }
 
   // Apart from the repair, a test is wasted just when all the suspects would have read the same.

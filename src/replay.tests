@@ -82,3 +82,15 @@ test "the old hand mends every fault of every radio with a few tests and one swa
     }
   }
 }
+
+test "a repair is sure when the valve is known, even if it may be either dead or shorted" {
+  suspects: List<Fault> = [:dead(:stage(:rf)), :shorted(:rf)]
+  swap = Test.replace(:stage(:rf))
+  expect verdict(large_radio(), suspects, Step { test: swap, reading: :cured }) == :sure_repair
+  expect advice(large_radio(), suspects, swap) == :nothing_better
+
+  // This would tell the two apart, so it isn't wasted, but there's no need for it.
+  step = Step { test: :measure(:supply(:x)), reading: :volts(:weak) }
+  expect verdict(large_radio(), suspects, step) == :useful
+  expect advice(large_radio(), suspects, step.test) == :replace(:stage(:rf))
+}
