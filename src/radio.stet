@@ -59,19 +59,45 @@ pub fn Radio.supplies(self) -> List<Supply> {
   Supply.all.filter(supply => @wiring.values().has(supply))
 }
 
+pub spec fn Radio.is_fitted(self, block: Block) -> Bool {
+  match block {
+    :stage(stage) => @wiring.has(stage)
+    :supply(supply) => @wiring.values().has(supply)
+    :rectifier => true
+  }
+}
+
 pub fn Radio.blocks(self) -> List<Block> {
+  claim every block: Block { result.has(block) == @is_fitted(block) }
+  claim result.all_distinct(block => block)
+
   @stages().map(stage => Block.stage(stage))
     + [Block.rectifier]
     + @supplies().map(supply => Block.supply(supply))
 }
 
 pub fn Radio.faults(self) -> List<Fault> {
+  claim every fault: Fault {
+    result.has(fault) == (@is_fitted(fault.block()) and (fault is :dead(_) or @can_short))
+  }
+
+  // A fault that was listed twice would count double in every average.
+  claim result.all_distinct(fault => fault)
+
   dead = @blocks().map(block => Fault.dead(block))
   if @can_short { dead + @stages().map(stage => Fault.shorted(stage)) } else { dead }
 }
 
 // The tests that change no part: every measurement and every injection.
 pub fn Radio.probes(self) -> List<Test> {
+  claim every test: Test {
+    result.has(test) == match test {
+      :measure(block) => @is_fitted(block)
+      :inject(stage) => @is_fitted(:stage(stage))
+      :replace(_) => false
+    }
+  }
+
   @blocks().map(block => Test.measure(block)) + @stages().map(stage => Test.inject(stage))
 }
 
@@ -115,4 +141,26 @@ pub fn Radio.reading(self, fault: Fault, test: Test) -> Reading {
     :inject(point) => :sound(@weakest(fault, stage => not stage.feeds(point)))
     :replace(block) => if block == fault.block() { :cured } else { :still_silent }
   }
+}
+
+// A measurement that reads differently under two different faults.
+spec fn telling_apart(radio: Radio, a: Fault, b: Fault) -> Test {
+  match (a.block(), b.block()) {
+    (:rectifier, _) | (_, :rectifier) => :measure(:rectifier)
+    (:supply(supply), _) | (_, :supply(supply)) => :measure(:supply(supply))
+    // One is dead and the other is shorted, and only that one drags the supply low.
+    (:stage(one), :stage(other)) if one == other => :measure(:supply(radio.wiring.get(one) else :x))
+    // Some signal gets past the earlier stage if the fault is in the later one.
+    (:stage(one), :stage(other)) =>
+      :measure(:stage(if Int(one) < Int(other) { one } else { other }))
+  }
+}
+
+// Any two faults of any radio can be told apart without a swap.
+pub proof fn faults_can_be_told_apart(radio: Radio, a: Fault, b: Fault) {
+  require radio.faults().has(a), radio.faults().has(b), a != b
+  claim any test in radio.probes() { radio.reading(a, test) != radio.reading(b, test) }
+
+  telling = telling_apart(radio, a, b)
+  prove radio.probes().has(telling) and radio.reading(a, telling) != radio.reading(b, telling)
 }
