@@ -1,6 +1,6 @@
 // What can be worked out from the readings alone. Nothing here is given the real fault.
 import ./job { Step }
-import ./radio { Block, Fault, Radio, Reading, Test, minutes_for }
+import ./radio { Block, Fault, Radio, Reading, Test, faults_can_be_told_apart, minutes_for }
 
 // How many suspects are left after the test, if `real` is the fault.
 pub spec fn left_if(radio: Radio, suspects: [Fault], test: Test, real: Fault) -> Int {
@@ -10,6 +10,13 @@ pub spec fn left_if(radio: Radio, suspects: [Fault], test: Test, real: Fault) ->
 // The same, added up over every fault that could be the real one.
 pub spec fn left_overall(radio: Radio, suspects: [Fault], test: Test) -> Int {
   suspects.sum(real => left_if(radio, suspects, test, real))
+}
+
+// Whether all the suspects would give the same reading.
+pub spec fn tells_nothing(radio: Radio, suspects: [Fault], test: Test) -> Bool {
+  every a in suspects {
+    every b in suspects { radio.reading(a, test) == radio.reading(b, test) }
+  }
 }
 
 // Whether no measurement or injection leaves fewer suspects, or as few in less time.
@@ -32,6 +39,7 @@ pub spec fn is_certain(suspects: [Fault]) -> Bool {
 
 // The suspects that would give this reading.
 pub fn narrowed(radio: Radio, suspects: [Fault], step: Step) -> List<Fault> {
+  claim if suspects.all_distinct(fault => fault) { result.all_distinct(fault => fault) }
   claim every real: Fault {
     if radio.reading(real, step.test) == step.reading {
       result.size == left_if(radio, suspects, step.test, real)
@@ -43,9 +51,7 @@ pub fn narrowed(radio: Radio, suspects: [Fault], step: Step) -> List<Fault> {
 
 // Whether the test's reading is a foregone conclusion.
 pub fn all_read_alike(radio: Radio, suspects: [Fault], test: Test) -> Bool {
-  claim result == every a in suspects {
-    every b in suspects { radio.reading(a, test) == radio.reading(b, test) }
-  }
+  claim result == tells_nothing(radio, suspects, test)
 
   first = suspects.first() else return true
   suspects.all(fault => radio.reading(fault, test) == radio.reading(first, test))
@@ -87,4 +93,28 @@ pub fn outcomes(radio: Radio, suspects: [Fault], test: Test) -> Map<Reading, Int
   var counts = Map<Reading, Int>()
   for fault in suspects { counts.increment(radio.reading(fault, test)) }
   counts
+}
+
+// While two valves are under suspicion, a test that tells nothing can always be beaten.
+pub proof fn unbeaten_test_tells_something(radio: Radio, suspects: [Fault], chosen: Test) {
+  require suspects.size > 0, every fault in suspects { radio.faults().has(fault) }
+  require not is_certain(suspects), is_unbeaten(radio, suspects, chosen)
+  claim not tells_nothing(radio, suspects, chosen)
+
+  one = suspects[0]
+  other = suspects.first_where(fault => fault.block() != one.block()) else return
+  faults_can_be_told_apart(radio, one, other)
+  telling = radio.probes()
+      .first_where(test => radio.reading(one, test) != radio.reading(other, test))
+    else return
+  leaves_all_just_if_it_tells_nothing(radio, suspects, telling)
+  leaves_all_just_if_it_tells_nothing(radio, suspects, chosen)
+}
+
+proof fn leaves_all_just_if_it_tells_nothing(radio: Radio, suspects: [Fault], test: Test) {
+  claim if tells_nothing(radio, suspects, test) {
+    left_overall(radio, suspects, test) == suspects.size * suspects.size
+  } else {
+    left_overall(radio, suspects, test) < suspects.size * suspects.size
+  }
 }

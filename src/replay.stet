@@ -1,7 +1,7 @@
 // Goes back over a job, and judges each step by what was known when it was taken.
 import ./deduction {
   all_in, all_read_alike, best_probe, certain_block, is_certain, is_unbeaten, left_if, left_overall,
-  narrowed, total_left,
+  narrowed, tells_nothing, total_left, unbeaten_test_tells_something,
 }
 import ./job { Job, Step }
 import ./radio { Block, Fault, Radio, Test, minutes_for }
@@ -93,6 +93,10 @@ pub fn review(job: Job) -> List<Review> {
       and fits_exactly(job.radio, each.after, job.steps[..at + 1])
   }
 
+  claim every each in result {
+    each.before.all_distinct(fault => fault) and each.after.all_distinct(fault => fault)
+  }
+
   // The real fault is never crossed off.
   claim every each in result {
     each.before.has(job.hidden_fault()) and each.after.has(job.hidden_fault())
@@ -135,7 +139,18 @@ pub fn review(job: Job) -> List<Review> {
 
   var reviews = List<Review>(), suspects = job.radio.faults()
   for at, step in job.steps {
+    invariant reviews.size == at
     invariant fits_exactly(job.radio, suspects, job.steps[..at])
+    invariant suspects.all_distinct(fault => fault)
+    invariant every done, each in reviews {
+      each.step == job.steps[done]
+        and fits_exactly(job.radio, each.before, job.steps[..done])
+        and fits_exactly(job.radio, each.after, job.steps[..done + 1])
+    }
+
+    invariant every each in reviews {
+      each.before.all_distinct(fault => fault) and each.after.all_distinct(fault => fault)
+    }
 
     after = narrowed(job.radio, suspects, step)
     reviews.push(Review {
@@ -150,6 +165,24 @@ pub fn review(job: Job) -> List<Review> {
   }
 
   reviews
+}
+
+pub proof fn advice_never_misleads(job: Job, each: Review) {
+  require review(job).has(each)
+
+  // Nobody is told that a test was both wasted and well chosen.
+  claim if each.verdict is :wasted { each.advice is not :nothing_better }
+
+  // Following the advice never wastes a test or a good valve.
+  claim match each.advice {
+    :more_informative(test) | :quicker(test) => not tells_nothing(job.radio, each.before, test)
+    :replace(block) => block == job.hidden_fault().block()
+    :nothing_better => true
+  }
+
+  if is_certain(each.before) { return }
+  best = if each.advice is :more_informative(test) | :quicker(test) { test } else { each.step.test }
+  unbeaten_test_tells_something(job.radio, each.before, best)
 }
 
 // What an old hand would do next: the best probe, or a swap once it's certain.
