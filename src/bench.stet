@@ -1,8 +1,8 @@
 // Turns single keys into actions on a job. An action is two keys, such as m and then B.
 import ./catalog { JobNumber }
-import ./job { Job, bench_minutes }
+import ./job { Job, Step, bench_minutes }
 import ./radio { Block, Radio, Test, minutes_for }
-import ./words { block_named }
+import ./words { block_named, is_key_for }
 
 pub table Action | key: Char | question: Str {
   measure        | 'm'       | "Measure at which point?"
@@ -24,8 +24,22 @@ pub type Bench {
   pub readonly mistyped: Char? = none,
 }
   claim if @job.is_over() { @prompt is :next_action }
+  // No key can change the job for another, or take back a step.
+  claim every method {
+    @number == old @number
+      and identical(@job.radio, old @job.radio)
+      and @job.hidden_fault() == (old @job).hidden_fault()
+      and (old @job.steps).is_prefix_of(@job.steps)
+  }
+  claim every method {
+    if (old @job).is_over() { identical(@job, old @job) }
+  }
 
 pub fn Bench.new(number: JobNumber) -> Bench {
+  claim result.number == number and identical(result.job.radio, catalog.order(number).radio)
+  claim result.job.hidden_fault() == catalog.order(number).fault
+  claim result.job.steps.is_empty() and not result.job.is_over() and result.prompt is :next_action
+
   order = catalog.order(number)
   Bench { number, model: order.model, job: Job.new(order.radio, order.fault) }
 }
@@ -40,8 +54,19 @@ pub fn Action.on(self, block: Block) -> Test? {
   }
 }
 
+// Whether this key, in answer to the prompt, asks for this test.
+spec fn Bench.asks_for(self, key: Char, test: Test) -> Bool {
+  match test {
+    :measure(block) => @prompt is :target(:measure) and is_key_for(@job.radio, key, block)
+    :inject(stage) => @prompt is :target(:inject) and is_key_for(@job.radio, key, :stage(stage))
+    :replace(block) => @prompt is :target(:replace) and is_key_for(@job.radio, key, block)
+  }
+}
+
 // The test that this key completes.
 fn Bench.test_for(self, key: Char) -> Test? {
+  claim every test: Test { (result == test) == @asks_for(key, test) }
+
   :target(action) = @prompt else return none
   action.on(try block_named(@job.radio, key))
 }
@@ -52,6 +77,34 @@ pub fn Bench.press(edit self, key: Char) {
     some(test) => bench_minutes(@job.steps) == bench_minutes(old @job.steps) + minutes_for(test)
       and @job.steps.size == old @job.steps.size + 1
     none => @job.steps == old @job.steps
+  }
+
+  // The new step is the test that was typed, with the real fault's reading.
+  claim every test: Test {
+    if (old self).asks_for(key, test) {
+      @job.steps
+        == old @job.steps + [Step { test, reading: @job.radio.reading(@job.hidden_fault(), test) }]
+    }
+  }
+
+  // Only the right swap, or a yes to giving up, ends the job and shows the fault.
+  claim @job.is_over()
+    == ((old @job).is_over()
+      or (old self).asks_for(key, :replace(@job.hidden_fault().block()))
+      or (old @prompt is :give_up and key is 'y' | 'Y'))
+
+  claim (@prompt is :give_up)
+    == (not (old @job).is_over() and old @prompt is :next_action and key is 's' | 'S')
+
+  // An action's key starts that action, and no other key does.
+  claim if not (old @job).is_over() and old @prompt is not :give_up {
+    match key {
+      'm' | 'M' => @prompt is :target(:measure)
+      // In a radio with all nine stages, I would name the last of them too.
+      'i' | 'I' => if @job.radio.stages().size < 9 { @prompt is :target(:inject) }
+      'r' | 'R' => @prompt is :target(:replace)
+      else => if @prompt is :target(_) { @prompt == old @prompt }
+    }
   }
 
   // A key that bounces or is held down can't run up the time.

@@ -1,3 +1,5 @@
+import ./samples { all_radios }
+
 // Job 30000 has seven stages, A to G. Its fault is that valve D is dead.
 fn typed(keys: Str) -> Bench {
   var bench = Bench.new(30_000)
@@ -34,4 +36,10 @@ test "an action can be canceled" {
 test "giving up takes a yes" {
   expect typed("sy").job.is_over() and typed("sy").job.steps.is_empty()
   for keys in ["s", "y", "ss", "sny", "my"] { expect not typed(keys).job.is_over() }
+}
+
+test "no set has a letter that's also an action's key" {
+  for radio in all_radios() {
+    for action in Action.all { expect block_named(radio, action.key) is none }
+  }
 }

@@ -1,8 +1,22 @@
 // What blocks, tests and readings are called on the screen.
 import ./radio { Block, Fault, Radio, Reading, Test }
 
+// The stages are lettered in order from A, the rectifier is W, and the supplies are X, Y and Z.
+pub spec fn is_key_for(radio: Radio, key: Char, block: Block) -> Bool {
+  lower = key.lower_ascii()
+  radio.is_fitted(block) and match block {
+    :stage(stage) => radio.stages().get(Int(lower) - Int('a')) == stage
+    :rectifier => lower == 'w'
+    :supply(:x) => lower == 'x'
+    :supply(:y) => lower == 'y'
+    :supply(:z) => lower == 'z'
+  }
+}
+
 // A block's letter names both its valve and the test point at its output.
 pub fn letter(radio: Radio, block: Block) -> Char {
+  claim if radio.is_fitted(block) { is_key_for(radio, result, block) }
+
   match block {
     :stage(stage) => {
       position = radio.stages().find(stage) else panic("only a fitted stage is ever named")
@@ -14,6 +28,8 @@ pub fn letter(radio: Radio, block: Block) -> Char {
 }
 
 pub fn block_named(radio: Radio, key: Char) -> Block? {
+  claim every block: Block { (result == block) == is_key_for(radio, key, block) }
+
   radio.blocks().first_where(block => letter(radio, block).lower_ascii() == key.lower_ascii())
 }
 
