@@ -1,6 +1,6 @@
 // Radios for the tests.
 import ./catalog { order }
-import ./radio { Radio }
+import ./radio { Radio, Test }
 
 // RF, detector, audio and output in a line, on alternating supplies. It has 7 faults.
 pub fn small_radio() -> Radio {
@@ -35,4 +35,8 @@ pub fn all_radios() -> List<Radio> {
   }
 
   found.values()
+}
+
+pub fn all_tests(radio: Radio) -> List<Test> {
+  radio.probes() + radio.blocks().map(block => Test.replace(block))
 }
