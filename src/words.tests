@@ -17,3 +17,20 @@ expect suspects_text(large_radio(), [:dead(:stage(:rf)), :dead(:supply(:z)), :sh
   == "B Z dead, or G shorted"
 
 expect suspects_text(large_radio(), [:shorted(:output)]) == "G shorted"
+
+test reading_text {
+  :signal(:full)   => "clear signal"
+  :signal(:weak)   => "faint signal"
+  :signal(:absent) => "no signal"
+  :volts(:full)    => "full voltage"
+  :volts(:weak)    => "low voltage"
+  :volts(:absent)  => "no voltage"
+  :sound(:full)    => "loud sound"
+  :sound(:weak)    => "faint sound"
+  :sound(:absent)  => "no sound"
+  :still_silent    => "still silent"
+  :cured           => "it plays"
+}
+
+expect fault_text(large_radio(), :dead(:supply(:y))) == "valve Y, in the supply, was dead"
+expect fault_text(large_radio(), :dead(:rectifier)) == "valve W, in the rectifier, was dead"

@@ -1,0 +1,167 @@
+// Plays whole jobs by their keys, and compares the screens with a plain model. The proofs stop at
+// the values that the screens are given, and this checks what's made of those.
+import ./catalog { JobNumber, Order, order }
+import ./player { Player, keys_for }
+import ./radio { Fault, Radio, Test }
+import ./samples { all_tests }
+import ./words { fault_text, letter, reading_text, suspects_text, test_text }
+
+fn price(test: Test) -> Int {
+  if test is :replace(_) { 10 } else if test is :measure(:supply(_) | :rectifier) { 2 } else { 3 }
+}
+
+fn left_by(radio: Radio, suspects: [Fault], test: Test, real: Fault) -> List<Fault> {
+  suspects.filter(fault => radio.reading(fault, test) == radio.reading(real, test))
+}
+
+fn score(radio: Radio, suspects: [Fault], test: Test) -> Int {
+  suspects.sum(real => left_by(radio, suspects, test, real).size)
+}
+
+fn single_spaced(text: Str) -> Text { text.words().list().join(" ") }
+
+// What's in the 40 columns from `left` on.
+fn half(screen: Str, left: Size) -> Text {
+  var text = ""
+  for line in screen.lines() {
+    for cell in line.pad_end(80).char_list()[left..left + 40] { text.push_char(cell) }
+    text.push(' ')
+  }
+
+  single_spaced(text)
+}
+
+fn check_chart(chart: Str, radio: Radio, suspects: [Fault], test: Test) {
+  for reading, group in suspects.group_by(fault => radio.reading(fault, test)) {
+    expect chart.contains("{reading_text(reading)} {"■".repeat(group.size)} {group.size} ")
+  }
+
+  expect chart.count("■") == suspects.size
+  average = F64(score(radio, suspects, test)) / F64(suspects.size)
+  expect chart.contains("Leaves {average.to_fixed(1)} on average, in {price(test)} min")
+}
+
+fn check_advice(advice: Str, job: Order, suspects: [Fault], chosen: Test) {
+  radio = job.radio
+  faulty = job.fault.block()
+  if suspects.all(fault => fault.block() == faulty) {
+    expect advice.contains("Better: replace valve {letter(radio, faulty)}")
+      == (chosen != :replace(faulty))
+    expect not advice.contains("Well chosen")
+    return
+  }
+
+  best = radio.probes().sorted_by(test => (score(radio, suspects, test), price(test)))[0]
+  saving = score(radio, suspects, chosen) - score(radio, suspects, best)
+  is_beaten = (saving, price(chosen) - price(best)) > (0, 0)
+  expect advice.contains("Well chosen") == not is_beaten
+  if is_beaten {
+    title = if saving > 0 { "More informative" } else { "As good, and quicker" }
+    expect advice.contains("{title}: {test_text(radio, best)}")
+    check_chart(advice, radio, suspects, best)
+  }
+}
+
+fn check_step(screen: Str, job: Order, before: [Fault], test: Test) {
+  radio = job.radio
+  after = left_by(radio, before, test, job.fault)
+  is_cure = test == :replace(job.fault.block())
+  verdict = if is_cure {
+    if after == before { "Repaired." } else { "Lucky." }
+  } else if after == before {
+    "Wasted."
+  } else {
+    "Useful. It cleared {before.size - after.size} of {before.size} suspects."
+  }
+
+  expect screen.contains(verdict)
+  count = after.size.with_noun("suspect", "suspects")
+  expect single_spaced(screen).contains("│ {count} left: {suspects_text(radio, after)} │")
+
+  for block in radio.blocks() {
+    valve = "({letter(radio, block)})"
+    was_suspect = before.any(fault => fault.block() == block)
+    is_suspect = after.any(fault => fault.block() == block)
+    expect screen.contains("{valve}?") == (is_suspect and not is_cure)
+    expect screen.contains("{valve}!") == (is_suspect and is_cure)
+    expect screen.contains("{valve}-") == (was_suspect and not is_suspect)
+  }
+
+  expect half(screen, 0).contains("Your choice: {test_text(radio, test)}")
+  check_chart(half(screen, 0), radio, before, test)
+  check_advice(half(screen, 40), job, before, test)
+}
+
+// Takes the tests until one cures the set, or else gives up. Returns those that it took.
+fn check_bench(edit player: Player, job: Order, tests: [Test]) -> List<Test> {
+  radio = job.radio
+  var taken = List<Test>()
+  for test in tests {
+    taken.push(test)
+    screen = single_spaced(player.type_keys(keys_for(radio, test)))
+    reading = reading_text(radio.reading(job.fault, test))
+    expect screen.contains(" {taken.size} {test_text(radio, test)} {reading} {price(test)} min")
+    expect screen.contains("Bench time {taken.sum(price)} min")
+    if test == :replace(job.fault.block()) {
+      expect screen.contains("It plays! The fault: {fault_text(radio, job.fault)}.")
+      return taken
+    }
+  }
+
+  expect player.type_keys("sy").contains("You gave up. The fault: {fault_text(radio, job.fault)}.")
+  taken
+}
+
+fn check_job(job: Order, tests: [Test]) {
+  radio = job.radio
+  var player = Player.new(job.number)
+  taken = check_bench(edit player, job, tests)
+
+  var suspects = radio.faults(), wasted = List<Test>()
+  expect player.type_keys("\r").contains("suspects: {suspects_text(radio, suspects)}")
+  for at, test in taken {
+    screen = player.type_keys("\r")
+    reading = reading_text(radio.reading(job.fault, test))
+    expect screen.contains("Step {at + 1} of {taken.size}: {test_text(radio, test)}, {reading} ")
+    check_step(screen, job, suspects, test)
+
+    after = left_by(radio, suspects, test, job.fault)
+    if after == suspects and test != :replace(job.fault.block()) { wasted.push(test) }
+    suspects = after
+  }
+
+  summary = single_spaced(player.type_keys("\r").replace("│", " "))
+  waste = if wasted.is_empty() {
+    "none wasted"
+  } else {
+    "{wasted.size} wasted ({wasted.sum(price)} min)"
+  }
+
+  effort = "{taken.sum(price)} min and {taken.size.with_noun("step", "steps")}, with {waste}."
+  expect summary.contains("The fault: {fault_text(radio, job.fault)}.")
+  expect summary.contains("({letter(radio, job.fault.block())})!") and summary.count(")!") == 1
+  expect summary.contains(
+    if taken.has(:replace(job.fault.block())) {
+      "You repaired it in {effort}"
+    } else {
+      "You gave up after {effort} With {suspects.size.with_noun("suspect", "suspects")} left"
+    }
+  )
+}
+
+test "any job's screens agree with a plain model" (
+  number: JobNumber,
+  choices: [u8; 8],
+  is_repaired: Bool,
+) {
+  job = order(number)
+  possible = all_tests(job.radio)
+  var tests = choices.map(choice => possible[choice % possible.size])
+  if is_repaired { tests.push(:replace(job.fault.block())) }
+  check_job(job, tests)
+}
+
+test "so do those of a job that takes every measurement and injection" {
+  job = order(each(10_000, 20_000, 30_000) + each(0..6))
+  check_job(job, job.radio.probes() + [Test.replace(job.fault.block())])
+}
