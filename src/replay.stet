@@ -187,14 +187,37 @@ pub proof fn advice_never_misleads(job: Job, each: Review) {
 
 // What an old hand would do next: the best probe, or a swap once it's certain.
 pub fn best_step(radio: Radio, suspects: [Fault]) -> Test {
+  claim is_sound(radio, suspects, result, :nothing_better)
+  claim (result is :replace(_)) == is_certain(suspects)
+
   if certain_block(suspects) is some(block) { :replace(block) } else { best_probe(radio, suspects) }
 }
 
 // How an old hand would do the whole job. The fault only supplies the readings.
 pub fn old_hand(radio: Radio, fault: Fault) -> List<Step> {
+  // The old hand mends the set, and never replaces a good valve.
+  claim terminates
+  claim result.any(step => step.test == :replace(fault.block()))
+  claim every step in result {
+    if step.test is :replace(block) { block == fault.block() }
+  }
+
   var job = Job.new(radio, fault), suspects = radio.faults()
   while not job.is_over() {
-    job.perform(best_step(radio, suspects))
+    decreases if job.is_over() { 0 } else { suspects.size }
+    invariant identical(job.radio, radio) and job.hidden_fault() == fault
+    invariant suspects.has(fault) and every each in suspects { radio.faults().has(each) }
+    invariant if job.is_over() { job.steps.any(step => step.test == :replace(fault.block())) }
+
+    test = best_step(radio, suspects)
+    prove if not is_certain(suspects) { not tells_nothing(radio, suspects, test) } by {
+      unbeaten_test_tells_something(radio, suspects, test)
+    }
+
+    // Each step either cures the set or clears a suspect.
+    prove test == :replace(fault.block()) or left_if(radio, suspects, test, fault) < suspects.size
+
+    job.perform(test)
     suspects = narrowed(radio, suspects, job.steps[job.steps.size - 1])
   }
 
