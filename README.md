@@ -39,15 +39,27 @@ tmp/main 30000    # do the job above; any number from 10000 to 39999 always give
 For example, `mc`, `md` and `rd` mend job 30000 in 16 minutes.
 
 ## What's proved
-- The fault and the radio never change during a job, and every reading is the one that the radio's model gives for that fault.
-- Replacing the faulty valve cures the set, and nothing else does.
-- At each step of the replay, the suspects are exactly those of the radio's faults that fit your readings so far. The real one is never crossed off.
-- A test is called wasted just when all the remaining suspects would have given the same reading, except that the swap that cures the set never is.
-- A test that's called more informative has a better score than yours, on the suspects that you had beforehand. "Well chosen" means that no measurement or injection has a better one. You're told that you should have replaced a valve only if every suspect was in it.
-- A key that completes an action is charged once, at that action's price, and any other key is free.
+On the bench:
+- A job starts with its number's radio and fault, and no key changes either, or takes back a step. Every reading is the one that the radio's model gives for that fault.
+- An action's key and then a block's letter take just that test, and are charged once, at that action's price. Any other key is free.
+- Replacing the faulty valve cures the set, and nothing else does. Only that, or `s` and then `y`, ends the job, and it then stays over. The job reveals its fault just when it's over.
+- Any two faults of any radio can be told apart by a measurement or an injection.
+
+In the replay:
+- At each step, the suspects are exactly those of the radio's faults that fit your readings so far, each listed once. The real one is never crossed off.
+- A test is called wasted just when all the remaining suspects would have given the same reading, except that the swap that cures the set never is. That swap is called lucky just when another valve was still under suspicion.
+- A test's score is the number of suspects that it would leave, added up over each suspect being the real fault. What it counts for the real one is what the test then leaves. The counts for its bars are exact too.
+- If every suspect was in one valve, you're told to replace it, unless you did. Otherwise you're shown the best measurement or injection just when it leaves fewer suspects on average than your test, or as few in less time, judged on the suspects that you had beforehand. "Well chosen" means that none does.
+- A wasted test is never well chosen, and following the advice never wastes a test or a good valve.
+- The old hand never goes on forever, and replaces the faulty valve and no other.
+
+The proofs start at the keys that are passed to the bench, and stop at the values that are passed to the screens. They take the radio's model and the prices as given, and don't rule out a panic.
 
 ## What's only tested
-- That the model's readings follow the wiring, that the diagram shows that wiring, and that tests can tell every fault from every other. These are tried on every radio that a job number can give.
-- That the score is the number of suspects that a test leaves on average.
-- Inventing the radios and their faults, the old hand's route in the summary, and whether a repair is called lucky.
-- Which action each key names, and all that's on the screen, including that it doesn't give the fault away.
+- That the model's readings follow the wiring, that the diagram shows that wiring, that no block's letter is also an action's key, and that the old hand needs at most six steps. These are tried on every radio that a job number can give.
+- Inventing the radios and their faults. All 30,000 jobs are pinned by fingerprints, and each kind of set's faults come up about equally often.
+- The prices, which keys reach the bench, and all that's on the screen. Whole jobs are played by their keys, and the notebook, suspects, verdicts, charts, advice and summary are compared with a plain model.
+- That the screen doesn't give the fault away. For one radio with each choice of stages, jobs with different faults look the same, colors included, for as long as their readings agree.
+
+## What's checked at run time
+- That a job number is in range, that a job's fault is one that its radio can have, and that no test is taken once a job is over.
