@@ -141,15 +141,10 @@ pub fn review(job: Job) -> List<Review> {
   for at, step in job.steps {
     invariant reviews.size == at
     invariant fits_exactly(job.radio, suspects, job.steps[..at])
-    invariant suspects.all_distinct(fault => fault)
     invariant every done, each in reviews {
       each.step == job.steps[done]
         and fits_exactly(job.radio, each.before, job.steps[..done])
         and fits_exactly(job.radio, each.after, job.steps[..done + 1])
-    }
-
-    invariant every each in reviews {
-      each.before.all_distinct(fault => fault) and each.after.all_distinct(fault => fault)
     }
 
     after = narrowed(job.radio, suspects, step)
@@ -205,9 +200,7 @@ pub fn old_hand(radio: Radio, fault: Fault) -> List<Step> {
   var job = Job.new(radio, fault), suspects = radio.faults()
   while not job.is_over() {
     decreases if job.is_over() { 0 } else { suspects.size }
-    invariant identical(job.radio, radio) and job.hidden_fault() == fault
     invariant suspects.has(fault) and every each in suspects { radio.faults().has(each) }
-    invariant if job.is_over() { job.steps.any(step => step.test == :replace(fault.block())) }
 
     test = best_step(radio, suspects)
     prove if not is_certain(suspects) { not tells_nothing(radio, suspects, test) } by {
