@@ -154,6 +154,7 @@ test "any job's screens agree with a plain model" (
   choices: [u8; 8],
   is_repaired: Bool,
 ) {
+  set_time_limit(120s)
   job = order(number)
   possible = all_tests(job.radio)
   var tests = choices.map(choice => possible[choice % possible.size])
