@@ -38,6 +38,10 @@ test "the notebook follows a long job, and scrolls back" {
   expect screen_after("ma".repeat(9) + "\x1b[5~").contains(" 1  measure at A")
 }
 
+test "a new reading is shown, even if the notebook was scrolled back" {
+  expect screen_after("ma".repeat(9) + "\x1b[5~ia").contains("10  inject at A      no sound")
+}
+
 test "q doesn't quit in the middle of an action" {
   var player = Player.new(30_000)
   _ = player.type_keys("mq")
