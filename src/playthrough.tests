@@ -92,6 +92,13 @@ fn check_step(screen: Str, job: Order, before: [Fault], test: Test) {
   check_advice(half(screen, 40), job, before, test)
 }
 
+fn check_latest_entry(screen: Str, job: Order, taken: [Test]) {
+  test = taken[taken.size - 1]
+  reading = reading_text(job.radio.reading(job.fault, test))
+  expect screen.contains(" {taken.size} {test_text(job.radio, test)} {reading} {price(test)} min")
+  expect screen.contains("Bench time {taken.sum(price)} min")
+}
+
 // Takes the tests until one cures the set, or else gives up. Returns those that it took.
 fn check_bench(edit player: Player, job: Order, tests: [Test]) -> List<Test> {
   radio = job.radio
@@ -99,9 +106,7 @@ fn check_bench(edit player: Player, job: Order, tests: [Test]) -> List<Test> {
   for test in tests {
     taken.push(test)
     screen = single_spaced(player.type_keys(keys_for(radio, test)))
-    reading = reading_text(radio.reading(job.fault, test))
-    expect screen.contains(" {taken.size} {test_text(radio, test)} {reading} {price(test)} min")
-    expect screen.contains("Bench time {taken.sum(price)} min")
+    check_latest_entry(screen, job, taken)
     if test == :replace(job.fault.block()) {
       expect screen.contains("It plays! The fault: {fault_text(radio, job.fault)}.")
       return taken
@@ -165,4 +170,23 @@ test "any job's screens agree with a plain model" (
 test "so do those of a job that takes every measurement and injection" {
   job = order(each(10_000, 20_000, 30_000) + each(0..6))
   check_job(job, job.radio.probes() + [Test.replace(job.fault.block())])
+}
+
+// These cost nothing: Page Up, Page Down, the help, mistyped keys and changes of mind.
+const distractions: List<Text> = ["\x1b[5~", "\x1b[6~", "??", "h", "rh\x7f", "sn"]
+
+test "every reading that's paid for is shown, whatever was pressed before it" (
+  number: JobNumber,
+  choices: [(u8, u8); 12],
+) {
+  set_time_limit(120s)
+  job = order(number)
+  harmless = all_tests(job.radio).filter(test => test != :replace(job.fault.block()))
+  var player = Player.new(number), taken = List<Test>()
+  for (distraction, choice) in choices {
+    _ = player.type_keys(distractions[distraction % distractions.size])
+    test = harmless[choice % harmless.size]
+    taken.push(test)
+    check_latest_entry(single_spaced(player.type_keys(keys_for(job.radio, test))), job, taken)
+  }
 }
