@@ -32,6 +32,7 @@ tmp/main 30000    # do the job above; any number from 10000 to 39999 always give
 | `i`, then a letter | Inject a test signal there, and listen to the speaker | 3 min |
 | `r`, then a letter | Replace that valve | 10 min |
 | Esc | Cancel an action before its letter | |
+| Page Up, Page Down | Scroll the notebook. A new reading brings it back to the end | |
 | `s`, then `y` | Give up, and see the fault | |
 | Enter, then ← and → | Replay a finished job | |
 | `n`, `?`, `q` | New job (once this one is over), help, quit | |

@@ -63,6 +63,9 @@ fn notebook(bench: Bench) {
       return
     }
 
+    // `follows_end` alone would hide a new reading while the notebook is scrolled back.
+    if ui.has_changed("steps", "{steps.size}") { ui.scroll_to("notebook", steps.size) }
+
     ui.scroll_list("notebook", steps.size, follows_end: true, takes_focus: false, at => {
       step = steps[at]
       ui.styled_text([
