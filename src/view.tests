@@ -23,6 +23,14 @@ test "n leads to another job, but only when this one is over" {
   expect player.type_keys("1").lines()[0] != first.lines()[0]
 }
 
+test "a job that's done with Caps Lock on can be left with it on" {
+  var player = Player.new(30_000)
+  expect player.type_keys("MCMDRD").contains("It plays!")
+  expect player.type_keys("N").contains("Which will you take?")
+  _ = player.type_keys("Q")
+  expect player.session.has_quit()
+}
+
 test "the help is free, and keys don't reach the job behind it" {
   var player = Player.new(30_000)
   before = player.type_keys("mb")
