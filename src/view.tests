@@ -31,6 +31,23 @@ test "a job that's done with Caps Lock on can be left with it on" {
   expect player.session.has_quit()
 }
 
+// The screen is put in lower case, since a complaint quotes the key as it was typed.
+fn outcome(keys: Str, columns: Int, last_key: Char) -> (Text, Bool) {
+  var player = Player.new(none)
+  _ = player.type_keys(keys)
+  player.session.resize((columns, 24))
+  screen = player.type_keys("{last_key}")
+  (screen.lower_ascii(), player.session.has_quit())
+}
+
+test "on every screen, a capital does what its small letter does" {
+  keys = each("", "?", "3", "3?", "3m", "3i", "3r", "3s", "3sy", "3sy\r", "3sy\r?")
+  columns = each(80, 79)
+  for capital in "ABCDEFGHIJKLMNOPQRSTUVWXYZ".chars {
+    expect outcome(keys, columns, capital) == outcome(keys, columns, capital.lower_ascii())
+  }
+}
+
 test "the help is free, and keys don't reach the job behind it" {
   var player = Player.new(30_000)
   before = player.type_keys("mb")
