@@ -37,7 +37,7 @@ tmp/main 30000    # do the job above; any number from 10000 to 39999 always give
 | Enter, then ← and → | Replay a finished job | |
 | `n`, `?`, `q` | New job (once this one is over), help, quit | |
 
-For example, `mc`, `md` and `rd` mend job 30000 in 16 minutes.
+Letters work in either case. For example, `mc`, `md` and `rd` mend job 30000 in 16 minutes.
 
 ## What's proved
 On the bench:

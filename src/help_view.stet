@@ -1,6 +1,6 @@
 // Tells the apprentice all that the replay assumes they know.
 import extra/term_ui as ui
-import ./widgets { bold }
+import ./widgets { bold, is_letter_pressed }
 
 const topics: List<(Text, Text)> = [
   (
@@ -40,7 +40,7 @@ pub fn show() -> Bool {
     is_closed = ui.is_pressed(:escape, help: "close")
       or ui.is_pressed(:enter)
       or ui.is_pressed(:char('?'))
-      or ui.is_pressed(:char('q'))
+      or is_letter_pressed('q')
   })
 
   is_closed

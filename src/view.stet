@@ -7,6 +7,7 @@ import ./catalog { JobNumber }
 import ./help_view
 import ./menu_view
 import ./replay_view { Replay }
+import ./widgets { is_letter_pressed }
 
 type Screen = menu | bench(Bench) | replay(Replay)
 
@@ -64,7 +65,7 @@ fn show_screen(edit app: App) -> Screen? {
   none
 }
 
-fn asks_for_new_job() -> Bool { ui.is_pressed(:char('n'), help: "new job") }
+fn asks_for_new_job() -> Bool { is_letter_pressed('n', help: "new job") }
 
 fn common_keys(edit shows_help: Bool) {
   if ui.is_pressed(:char('?'), help: "help") { shows_help = true }
@@ -72,5 +73,5 @@ fn common_keys(edit shows_help: Bool) {
 }
 
 fn quit_key() {
-  if ui.is_pressed(:char('q'), help: "quit") { ui.quit() }
+  if is_letter_pressed('q', help: "quit") { ui.quit() }
 }

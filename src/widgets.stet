@@ -10,6 +10,11 @@ pub const dim = Style { dim: true }
 pub fn plain(text: Str) -> Run { Run { text } }
 pub fn styled(text: Str, style: Style) -> Run { Run { text, style } }
 
+// A letter's key works in either case, since the diagram's capitals invite Caps Lock.
+pub fn is_letter_pressed(letter: Char, help: Str = "") -> Bool {
+  ui.is_pressed(:char(letter), help: help) or ui.is_pressed(:char(letter.upper_ascii()))
+}
+
 pub fn header(bench: Bench, status: Str) {
   ui.row(padding: (1, 0), style: Style { reverse: true }, () => {
     ui.label("Job {bench.number}: {bench.model} {level_of(bench.number).title}")
