@@ -42,7 +42,7 @@ Letters work in either case. For example, `mc`, `md` and `rd` mend job 30000 in 
 ## What's proved
 On the bench:
 - A job starts with its number's radio and fault, and no key changes either, or takes back a step. Every reading is the one that the radio's model gives for that fault.
-- An action's key and then a block's letter take just that test, and are charged once, at that action's price. Any other key is free.
+- An action's key and then a block's letter take just that test, and are charged once, at that action's price. Any other key is free, and canceling leaves no question open.
 - Replacing the faulty valve cures the set, and nothing else does. Only that, or `s` and then `y`, ends the job, and it then stays over. The job reveals its fault just when it's over.
 - Any two faults of any radio can be told apart by a measurement or an injection.
 

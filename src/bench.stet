@@ -133,6 +133,9 @@ pub fn Bench.press(edit self, key: Char) {
 pub fn Bench.cancel(edit self) {
   claim identical(@job, old @job)
 
+  // No question stays open, so the next letter can't be charged or give up the job.
+  claim @prompt is :next_action
+
   @prompt = :next_action
   @mistyped = none
 }

@@ -28,6 +28,12 @@ expect screen_after("b").contains("Press m, i or r first")
 expect screen_after("r\x1bd").contains("Bench time 0 min")
 expect screen_after("sy").contains("You gave up. The fault: valve D, in the second IF")
 
+test "Esc and Backspace cancel any question, so its answer then does nothing" {
+  (question, answer) = each(("m", "a"), ("i", "a"), ("r", "d"), ("s", "y"))
+  screen = screen_after(question + each("\x1b", "\x7f") + answer)
+  expect screen.contains("Bench time 0 min") and screen.contains("What next?")
+}
+
 test "the repair ends the job, and nothing is charged after it" {
   screen = screen_after("rdmara")
   expect screen.contains("It plays! The fault: valve D") and screen.contains("Bench time 10 min")
