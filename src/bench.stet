@@ -100,8 +100,7 @@ pub fn Bench.press(edit self, key: Char) {
   claim if not (old @job).is_over() and old @prompt is not :give_up {
     match key {
       'm' | 'M' => @prompt is :target(:measure)
-      // In a radio with all nine stages, I would name the last of them too.
-      'i' | 'I' => if @job.radio.stages().size < 9 { @prompt is :target(:inject) }
+      'i' | 'I' => @prompt is :target(:inject)
       'r' | 'R' => @prompt is :target(:replace)
       else => if @prompt is :target(_) { @prompt == old @prompt }
     }
@@ -109,6 +108,7 @@ pub fn Bench.press(edit self, key: Char) {
 
   // A key that bounces or is held down can't run up the time.
   claim if @job.steps != old @job.steps { old @prompt is :target(_) and @prompt is :next_action }
+  claim if key is 'm' | 'M' | 'i' | 'I' | 'r' | 'R' { @job.steps == old @job.steps }
   claim if @mistyped is not none { identical(@job, old @job) }
 
   if @job.is_over() { return }

@@ -28,11 +28,14 @@ pub type Strength = absent | weak | full
 
 pub type Reading = signal(Strength) | volts(Strength) | sound(Strength) | still_silent | cured
 
+// No more would fit across the screen, and a ninth would be lettered I, which is the key to inject.
+const max_stages = 7
+
 pub data Radio {
   // The stages that are fitted, in order, each with the supply that powers it.
   wiring: Map<Stage, Supply>,
   can_short: Bool,
-}
+} where @wiring.size <= max_stages
 
 pub fn Fault.block(self) -> Block {
   match self {
