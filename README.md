@@ -52,7 +52,7 @@ In the replay:
 - A test's score is the number of suspects that it would leave, added up over each suspect being the real fault. What it counts for the real one is what the test then leaves. The counts for its bars are exact too.
 - If every suspect was in one valve, you're told to replace it, unless you did. Otherwise you're shown the best measurement or injection just when it leaves fewer suspects on average than your test, or as few in less time, judged on the suspects that you had beforehand. "Well chosen" means that none does.
 - A wasted test is never well chosen, and following the advice never wastes a test or a good valve.
-- The old hand never goes on forever, and replaces the faulty valve and no other.
+- The old hand never goes on forever, and replaces the faulty valve and no other, and only once its own readings have ruled out all the rest.
 
 The proofs start at the keys that are passed to the bench, and stop at the values that are passed to the screens. They take the radio's model and the prices as given, and don't rule out a panic.
 

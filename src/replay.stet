@@ -188,6 +188,13 @@ pub fn best_step(radio: Radio, suspects: [Fault]) -> Test {
   if certain_block(suspects) is some(block) { :replace(block) } else { best_probe(radio, suspects) }
 }
 
+// Whether each fault in any other valve disagrees with one of these steps.
+spec fn rule_out_all_but(radio: Radio, steps: [Step], block: Block) -> Bool {
+  every fault in radio.faults() {
+    fault.block() == block or any step in steps { radio.reading(fault, step.test) != step.reading }
+  }
+}
+
 // How an old hand would do the whole job. The fault only supplies the readings.
 pub fn old_hand(radio: Radio, fault: Fault) -> List<Step> {
   // The old hand mends the set, and never replaces a good valve.
@@ -197,10 +204,20 @@ pub fn old_hand(radio: Radio, fault: Fault) -> List<Step> {
     if step.test is :replace(block) { block == fault.block() }
   }
 
+  // Nor does it guess: its own readings have ruled out every other valve before the swap.
+  claim every step in result { step.reading == radio.reading(fault, step.test) }
+  claim every at, step in result {
+    if step.test is :replace(block) { rule_out_all_but(radio, result[..at], block) }
+  }
+
   var job = Job.new(radio, fault), suspects = radio.faults()
   while not job.is_over() {
     decreases if job.is_over() { 0 } else { suspects.size }
     invariant suspects.has(fault) and every each in suspects { radio.faults().has(each) }
+    invariant fits_exactly(radio, suspects, job.steps)
+    invariant every at, step in job.steps {
+      if step.test is :replace(block) { rule_out_all_but(radio, job.steps[..at], block) }
+    }
 
     test = best_step(radio, suspects)
     prove if not is_certain(suspects) { not tells_nothing(radio, suspects, test) } by {
