@@ -21,6 +21,18 @@ test "each reading goes in the notebook, and the time adds up" {
   }
 }
 
+test "the price list gives what each action is charged" {
+  screen = screen_after("")
+  for line in [
+    "Measure a voltage     2 min",
+    "Measure a signal      3 min",
+    "Inject a signal       3 min",
+    "Replace a valve      10 min",
+  ] {
+    expect screen.contains(line)
+  }
+}
+
 expect screen_after("i").contains("Inject a signal at which point? (A B C D E F G)")
 expect screen_after("ix").contains("Not into a power supply.")
 expect screen_after("mh").contains("This set has no 'h'.")

@@ -18,6 +18,16 @@ fn score(radio: Radio, suspects: [Fault], test: Test) -> Int {
   suspects.sum(real => left_by(radio, suspects, test, real).size)
 }
 
+fn best_probe(radio: Radio, suspects: [Fault]) -> Test {
+  radio.probes().sorted_by(test => (score(radio, suspects, test), price(test)))[0]
+}
+
+fn next_step(radio: Radio, suspects: [Fault]) -> Test {
+  block = suspects[0].block()
+  is_certain = suspects.all(fault => fault.block() == block)
+  if is_certain { :replace(block) } else { best_probe(radio, suspects) }
+}
+
 fn single_spaced(text: Str) -> Text { text.words().list().join(" ") }
 
 // What's in the 40 columns from `left` on.
@@ -51,7 +61,7 @@ fn check_advice(advice: Str, job: Order, suspects: [Fault], chosen: Test) {
     return
   }
 
-  best = radio.probes().sorted_by(test => (score(radio, suspects, test), price(test)))[0]
+  best = best_probe(radio, suspects)
   saving = score(radio, suspects, chosen) - score(radio, suspects, best)
   is_beaten = (saving, price(chosen) - price(best)) > (0, 0)
   expect advice.contains("Well chosen") == not is_beaten
@@ -117,6 +127,18 @@ fn check_bench(edit player: Player, job: Order, tests: [Test]) -> List<Test> {
   taken
 }
 
+fn check_old_hand(summary: Str, job: Order) {
+  var suspects = job.radio.faults(), route = List<Test>()
+  while route.last() is not some(:replace(_)) {
+    test = next_step(job.radio, suspects)
+    route.push(test)
+    suspects = left_by(job.radio, suspects, test, job.fault)
+  }
+
+  steps = route.map(test => test_text(job.radio, test)).join(", ")
+  expect summary.contains("takes {route.sum(price)} min: {steps}.")
+}
+
 fn check_job(job: Order, tests: [Test]) {
   radio = job.radio
   var player = Player.new(job.number)
@@ -149,9 +171,12 @@ fn check_job(job: Order, tests: [Test]) {
     if taken.has(:replace(job.fault.block())) {
       "You repaired it in {effort}"
     } else {
-      "You gave up after {effort} With {suspects.size.with_noun("suspect", "suspects")} left"
+      "You gave up after {effort} With {suspects.size.with_noun("suspect", "suspects")} left,"
+        + " the next step was to {test_text(radio, next_step(radio, suspects))}."
     }
   )
+
+  check_old_hand(summary, job)
 }
 
 test "any job's screens agree with a plain model" (

@@ -45,7 +45,7 @@ test "the summary adds up the waste, and shows an old hand's way" {
 test "after giving up, the summary says what to try next" {
   expect replay_page("sy", 1)
     .contains("after 0 min and 0 steps, with none wasted. With 18 suspects")
-  expect replay_page("mcmdsy", 3).contains("replace valve D.")
+  expect replay_page("mcmdsy", 3).contains("next step was to replace valve D.")
 }
 
 test "there's no replay until the job is over" {
