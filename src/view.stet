@@ -48,7 +48,10 @@ fn show_screen(edit app: App) -> Screen? {
     :bench(bench) => {
       bench_view.show(edit bench)
       if bench.job.is_over() {
-        if ui.is_pressed(:enter, help: "replay the job") { return :replay(try Replay.of(bench)) }
+        if ui.is_pressed(:enter, help: "replay the job") {
+          return :replay(Replay.of(bench) else panic("a job that's over has a replay"))
+        }
+
         if asks_for_new_job() { return :menu }
       }
 
