@@ -197,6 +197,13 @@ test "so do those of a job that takes every measurement and injection" {
   check_job(job, job.radio.probes() + [Test.replace(job.fault.block())])
 }
 
+test "so do those of each of a console's 18 faults" {
+  position = each(0..18)
+  var job = order(30_000)
+  while job.radio.faults()[position] != job.fault { job = order(job.number + 1) }
+  check_job(job, job.radio.probes().first_items(3))
+}
+
 // These cost nothing: Page Up, Page Down, the help, mistyped keys and changes of mind.
 const distractions: List<Text> = ["\x1b[5~", "\x1b[6~", "??", "h", "rh\x7f", "sn"]
 
