@@ -3,6 +3,10 @@
 ## Open questions
 - SPEC.md doesn't say what makes one test more informative than another. Here it's the one that leaves fewer suspects on average, with every suspect equally likely. Bench time only breaks ties.
 - The swap that cures the set is never called wasted, even when every suspect was in that valve and so would have given the same reading. SPEC.md says "only when", which allows that.
+- Should a guessed swap ever be "Well chosen"? It is when it splits the suspects better than any measurement or injection, as the last step of `mc id ry rc` does in job 30054. The alternative is to advise the best measurement or injection whenever two valves are under suspicion.
+- Should tests be scored by the valves that they leave, and not the faults? A valve that's dead and the same valve shorted count as two suspects, though one swap cures both. So after `ma ie ry` in job 30001, `mf` is sure to settle the valve, but `my`, which isn't, is called "As good, and quicker".
+- Should a second action key replace the first? It does, so `m`, a slip onto `r`, and then `e` replaces valve E for 10 minutes, though the prompt changes first. The alternative is to treat it as mistyped until Esc.
+- Should `q` ask before it drops an unfinished job, as giving up does? It doesn't, and the job's number goes off the screen with it.
 
 ## Rules that must always hold
 1. The fault is fixed before my first test, and every reading agrees with it.
@@ -11,13 +15,14 @@
 4. A test that the replay calls more informative really is, judged by what I knew then and not by hindsight.
 5. I can find every fault by testing, and the set plays again when I replace the faulty valve, and only then.
 6. I'm charged bench time once for each action, and never for a mistyped key.
+7. I'm shown each reading as soon as I've paid for it.
 
 ## Other rules
 - Every one of a radio's faults is equally likely to be the hidden one.
-- Only a console's valves can short, and only those in its signal stages. A valve that's dead and the same valve shorted count as two suspects.
+- Only a console's valves can short, and only those in its signal stages.
 - A new valve is always good, and no action causes a second fault.
 - The suspects aren't shown until the job is over.
 - A repeated test or swap is allowed, and is charged again.
 - A repair is called lucky if another valve was still under suspicion.
 - The old hand takes the most informative test each time, and swaps only when certain. That isn't always the quickest way, so it can be beaten.
-- Nothing is saved. Quitting drops the job without asking, and its number starts it afresh.
+- Nothing is saved, and a job's number starts it afresh.

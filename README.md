@@ -42,7 +42,7 @@ Letters work in either case. For example, `mc`, `md` and `rd` mend job 30000 in 
 ## What's proved
 On the bench:
 - A job starts with its number's radio and fault, and no key changes either, or takes back a step. Every reading is the one that the radio's model gives for that fault.
-- An action's key and then a block's letter take just that test, and are charged once, at that action's price. Any other key is free, and canceling leaves no question open. An action's key is never taken for a block's letter.
+- An action's key and then a block's letter take just that test, and are charged once, at that action's price. The exception is an injection into the rectifier or a supply, which is refused. Any other key is free, and canceling leaves no question open. An action's key is never taken for a block's letter.
 - Replacing the faulty valve cures the set, and nothing else does. Only that, or `s` and then `y`, ends the job, and it then stays over. The job reveals its fault just when it's over.
 - Any two faults of any radio can be told apart by a measurement or an injection.
 
@@ -58,6 +58,7 @@ The proofs start at the keys that are passed to the bench, and stop at the value
 
 ## What's only tested
 - That the model's readings follow the wiring, that the diagram shows that wiring, and that the old hand needs at most six steps. These are tried on every radio that a job number can give.
+- That the old hand takes the most informative test each time, and that the step advised after giving up is the one that it would take.
 - Inventing the radios and their faults. All 30,000 jobs are pinned by fingerprints, and each kind of set's faults come up about equally often.
 - The prices, which keys reach the bench, and all that's on the screen. Whole jobs are played by their keys, and the notebook, suspects, verdicts, charts, advice and summary are compared with a plain model.
 - That the screen doesn't give the fault away. For one radio with each choice of stages, jobs with different faults look the same, colors included, for as long as their readings agree.
