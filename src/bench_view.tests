@@ -46,6 +46,21 @@ test "Esc and Backspace cancel any question, so its answer then does nothing" {
   expect screen.contains("Bench time 0 min") and screen.contains("What next?")
 }
 
+expect screen_after("mre").contains("Bench time 0 min")
+
+test "a slip onto another action's key does nothing, and the prompt says so" {
+  var player = Player.new(30_000)
+  expect player.type_keys(each("mr", "rm", "IR"))
+    .contains("What next? That was another action's key, so nothing was done.")
+
+  screen = player.type_keys(each("e", "E"))
+  expect screen.contains("Bench time 0 min") and screen.contains("The customer says")
+
+  later = player.type_keys("mmke")
+  expect later.contains("1  measure at E     no signal     3 min")
+  expect later.contains("Bench time 3 min")
+}
+
 test "the repair ends the job, and nothing is charged after it" {
   screen = screen_after("rdmara")
   expect screen.contains("It plays! The fault: valve D") and screen.contains("Bench time 10 min")
