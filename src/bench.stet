@@ -34,6 +34,10 @@ pub type Bench {
   claim every method {
     if (old @job).is_over() { identical(@job, old @job) }
   }
+  // A question never turns into another, so a letter can only answer the one that was begun.
+  claim every method {
+    old @prompt is :next_action or @prompt is :next_action or @prompt == old @prompt
+  }
 
 pub fn Bench.new(number: JobNumber) -> Bench {
   claim result.number == number and identical(result.job.radio, catalog.order(number).radio)
@@ -128,6 +132,18 @@ pub fn Bench.press(edit self, key: Char) {
   } else {
     @mistyped = key
   }
+}
+
+// After a slip onto another action's key, no letter is charged, whichever action it was meant for.
+pub fn slip_is_free(take bench: Bench, meant: Action, slip: Char, letter: Char) -> Bool {
+  require bench.prompt == :target(meant)
+  require slip is 'm' | 'M' | 'i' | 'I' | 'r' | 'R', slip.lower_ascii() != meant.key
+  claim result
+
+  steps = bench.job.steps
+  bench.press(slip)
+  bench.press(letter)
+  bench.job.steps == steps
 }
 
 pub fn Bench.cancel(edit self) {

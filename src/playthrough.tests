@@ -222,3 +222,28 @@ test "every reading that's paid for is shown, whatever was pressed before it" (
     check_latest_entry(single_spaced(player.type_keys(keys_for(job.radio, test))), job, taken)
   }
 }
+
+test "a slip onto another action's key is free, whatever was meant and typed around it" (
+  number: JobNumber,
+  choices: [(u8, u8, u8); 6],
+) {
+  set_time_limit(120s)
+  job = order(number)
+  harmless = all_tests(job.radio).filter(test => test != :replace(job.fault.block()))
+  var player = Player.new(number), taken = List<Test>()
+  for (choice, fumble, slip) in choices {
+    test = harmless[choice % harmless.size]
+    keys = keys_for(job.radio, test)
+    (action, target) = (keys[..1], keys[1..])
+    fumbles: List<Text> = ["", action, action.upper_ascii(), "k", "s", "q"]
+    slips = "miMIrR".char_list().filter(key => "{key.lower_ascii()}" != action)
+
+    before = player.type_keys("").lines()[..22].join("\n")
+    screen =
+      player.type_keys("{action}{fumbles[fumble % fumbles.size]}{slips[slip % slips.size]}{target}")
+    expect screen.starts_with(before) and screen.contains("What next?")
+
+    taken.push(test)
+    check_latest_entry(single_spaced(player.type_keys(keys)), job, taken)
+  }
+}
