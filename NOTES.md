@@ -5,7 +5,6 @@
 - The swap that cures the set is never called wasted, even when every suspect was in that valve and so would have given the same reading. SPEC.md says "only when", which allows that.
 - Should a guessed swap ever be "Well chosen"? It is when it splits the suspects better than any measurement or injection, as the last step of `mc id ry rc` does in job 30054. The alternative is to advise the best measurement or injection whenever two valves are under suspicion.
 - Should tests be scored by the valves that they leave, and not the faults? A valve that's dead and the same valve shorted count as two suspects, though one swap cures both. So after `ma ie ry` in job 30001, `mf` is sure to settle the valve, but `my`, which isn't, is called "As good, and quicker".
-- Should a second action key replace the first? It does, so `m`, a slip onto `r`, and then `e` replaces valve E for 10 minutes, though the prompt changes first. The alternative is to treat it as mistyped until Esc.
 - Should `q` ask before it drops an unfinished job, as giving up does? It doesn't, and the job's number goes off the screen with it.
 
 ## Rules that must always hold
@@ -16,6 +15,10 @@
 5. I can find every fault by testing, and the set plays again when I replace the faulty valve, and only then.
 6. I'm charged bench time once for each action, and never for a mistyped key.
 7. I'm shown each reading as soon as I've paid for it.
+8. A slip onto another action's key, between an action and its letter, never costs me bench time.
+
+## The owner's decisions
+- A different action's key closes an open measure, inject or replace question and opens no other, since nobody can tell a slip from a change of mind.
 
 ## Other rules
 - Every one of a radio's faults is equally likely to be the hidden one.

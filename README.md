@@ -39,10 +39,13 @@ tmp/main 30000    # do the job above; any number from 10000 to 39999 always give
 
 Letters work in either case. For example, `mc`, `md` and `rd` mend job 30000 in 16 minutes.
 
+While `m`, `i` or `r` is waiting for its letter, a different action's key closes the question and opens no other. That's free, and the prompt says that nothing was done, so `m` `r` `e` costs nothing. The same action's key again, or any other wrong key, leaves the question open.
+
 ## What's proved
 On the bench:
 - A job starts with its number's radio and fault, and no key changes either, or takes back a step. Every reading is the one that the radio's model gives for that fault.
-- An action's key and then a block's letter take just that test, and are charged once, at that action's price. The exception is an injection into the rectifier or a supply, which is refused. Any other key is free, and canceling leaves no question open. An action's key is never taken for a block's letter.
+- With no question open, an action's key and then a block's letter take just that test, and are charged once, at that action's price. The exception is an injection into the rectifier or a supply, which is refused. Any other key is free, and canceling leaves no question open. An action's key is never taken for a block's letter.
+- While an action is waiting for its letter, a different action's key closes the question, and neither it nor the key after it is charged. Any other wrong key leaves the question open.
 - Replacing the faulty valve cures the set, and nothing else does. Only that, or `s` and then `y`, ends the job, and it then stays over. The job reveals its fault just when it's over.
 - Any two faults of any radio can be told apart by a measurement or an injection.
 

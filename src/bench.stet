@@ -20,7 +20,7 @@ pub type Bench {
   pub readonly model: Text,
   pub readonly job: Job,
   pub readonly prompt: Prompt = :next_action,
-  // The last key, if it meant nothing.
+  // The last key, if it was a wrong one.
   pub readonly mistyped: Char? = none,
 }
   claim if @job.is_over() { @prompt is :next_action }
@@ -46,6 +46,10 @@ pub fn Bench.new(number: JobNumber) -> Bench {
 
   order = catalog.order(number)
   Bench { number, model: order.model, job: Job.new(order.radio, order.fault) }
+}
+
+pub fn action_for(key: Char) -> Action? {
+  Action.all.first_where(action => action.key == key.lower_ascii())
 }
 
 // A signal can't be injected into a power supply.
@@ -100,13 +104,22 @@ pub fn Bench.press(edit self, key: Char) {
   claim (@prompt is :give_up)
     == (not (old @job).is_over() and old @prompt is :next_action and key is 's' | 'S')
 
-  // An action's key starts that action, and no other key does.
-  claim if not (old @job).is_over() and old @prompt is not :give_up {
+  // With no question open, an action's key starts that action, and no other key does.
+  claim if not (old @job).is_over() and old @prompt is :next_action {
     match key {
       'm' | 'M' => @prompt is :target(:measure)
       'i' | 'I' => @prompt is :target(:inject)
       'r' | 'R' => @prompt is :target(:replace)
-      else => if @prompt is :target(_) { @prompt == old @prompt }
+      else => @prompt is not :target(_)
+    }
+  }
+
+  // Another action's key closes the question, and any other wrong key leaves it open.
+  claim if old @prompt is :target(asked) and (old self).test_for(key) is none {
+    if key is 'm' | 'M' | 'i' | 'I' | 'r' | 'R' and key.lower_ascii() != asked.key {
+      @prompt is :next_action and @mistyped == key
+    } else {
+      @prompt == old @prompt
     }
   }
 
@@ -125,8 +138,14 @@ pub fn Bench.press(edit self, key: Char) {
   } else if @prompt is :give_up {
     if lower == 'y' { @job.give_up() }
     @prompt = :next_action
-  } else if Action.all.first_where(each => each.key == lower) is some(action) {
-    @prompt = :target(action)
+  } else if action_for(key) is some(action) {
+    if @prompt is :target(asked) and asked != action {
+      // Nobody can tell a slip from a change of mind, so neither action is taken.
+      @prompt = :next_action
+      @mistyped = key
+    } else {
+      @prompt = :target(action)
+    }
   } else if @prompt is :next_action and lower == give_up_key {
     @prompt = :give_up
   } else {

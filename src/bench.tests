@@ -23,7 +23,8 @@ test "a mistyped key is free, and the question stays open" {
 }
 
 expect tests_from("mmmbbb") == [:measure(:stage(:mixer))]
-expect tests_from("rmb") == [:measure(:stage(:mixer))]
+expect tests_from("rmb").is_empty()
+expect tests_from("mrrd") == [:replace(:stage(:second_if))]
 expect typed("rd").job.is_repaired() and tests_from("rdma").size == 1
 
 test "an action can be canceled" {

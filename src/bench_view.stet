@@ -2,7 +2,7 @@
 // work.
 import extra/term_ui as ui
 import extra/tui { Run, Style }
-import ./bench { Action, Bench, give_up_key }
+import ./bench { Action, Bench, action_for, give_up_key }
 import ./diagram { reading_style }
 import ./job { bench_minutes }
 import ./radio { minutes_for }
@@ -117,6 +117,7 @@ fn prompt(bench: Bench) -> List<Run> {
 
 fn complaint(bench: Bench) -> Text {
   key = bench.mistyped else return ""
+  if action_for(key) is not none { return "That was another action's key, so nothing was done." }
   if bench.prompt is :next_action { return "Press m, i or r first, and then a letter." }
 
   if block_named(bench.job.radio, key) is none {
