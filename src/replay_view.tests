@@ -75,3 +75,17 @@ test "no page of any replay is cut short" (number: JobNumber, choices: [(u8, u8)
 
   expect not screen.contains("…")
 }
+
+test "a guessed swap isn't praised, even when no test would have told more" {
+  var player = Player.new(30_054)
+  page = player.type_keys("mcidryrc\r" + right.repeat(4))
+  expect page.contains("Lucky.") and page.contains("2 suspects left")
+  for praise in ["Well chosen", "More informative", "As good"] { expect not page.contains(praise) }
+  expect page.contains("Test before you swap: measure at A")
+}
+
+test "the summary calls a repair a lucky guess only if it was one" {
+  var player = Player.new(30_054)
+  expect player.type_keys("mcidryrc\r" + end).contains("it was a lucky guess.")
+  expect not replay_page("mcmdrd", 4).lower_ascii().contains("luck")
+}
