@@ -64,9 +64,20 @@ fn check_advice(advice: Str, job: Order, suspects: [Fault], chosen: Test) {
   best = best_probe(radio, suspects)
   saving = score(radio, suspects, chosen) - score(radio, suspects, best)
   is_beaten = (saving, price(chosen) - price(best)) > (0, 0)
-  expect advice.contains("Well chosen") == not is_beaten
-  if is_beaten {
-    title = if saving > 0 { "More informative" } else { "As good, and quicker" }
+  is_guess = chosen is :replace(_)
+  expect advice.contains("Well chosen") == not (is_beaten or is_guess)
+  expect advice.contains("More informative") == (saving > 0)
+  expect advice.contains("As good") == (is_beaten and saving == 0)
+  expect advice.contains("Test before you swap") == (is_guess and not is_beaten)
+  if is_beaten or is_guess {
+    title = if saving > 0 {
+      "More informative"
+    } else if is_beaten {
+      "As good, and quicker"
+    } else {
+      "Test before you swap"
+    }
+
     expect advice.contains("{title}: {test_text(radio, best)}")
     check_chart(advice, radio, suspects, best)
   }
@@ -144,7 +155,7 @@ fn check_job(job: Order, tests: [Test]) {
   var player = Player.new(job.number)
   taken = check_bench(edit player, job, tests)
 
-  var suspects = radio.faults(), wasted = List<Test>()
+  var suspects = radio.faults(), wasted = List<Test>(), is_lucky = false
   expect player.type_keys("\r").contains("suspects: {suspects_text(radio, suspects)}")
   for at, test in taken {
     screen = player.type_keys("\r")
@@ -154,6 +165,7 @@ fn check_job(job: Order, tests: [Test]) {
 
     after = left_by(radio, suspects, test, job.fault)
     if after == suspects and test != :replace(job.fault.block()) { wasted.push(test) }
+    if after != suspects and test == :replace(job.fault.block()) { is_lucky = true }
     suspects = after
   }
 
@@ -176,6 +188,7 @@ fn check_job(job: Order, tests: [Test]) {
     }
   )
 
+  expect summary.contains("lucky guess") == is_lucky and summary.contains("luck") == is_lucky
   check_old_hand(summary, job)
 }
 
@@ -202,6 +215,14 @@ test "so do those of each of a console's 18 faults" {
   var job = order(30_000)
   while job.radio.faults()[position] != job.fault { job = order(job.number + 1) }
   check_job(job, job.radio.probes().first_items(3))
+}
+
+// Drawn jobs hardly ever reach a swap that tells more than any measurement or injection.
+test "so do those of every swap, at a point where a guess is the most informative step" {
+  job = order(30_054)
+  stages = job.radio.stages()
+  route: List<Test> = [:measure(:stage(stages[2])), :inject(stages[3]), :replace(:supply(:y))]
+  check_job(job, route + [Test.replace(each(job.radio.blocks()))])
 }
 
 // These cost nothing: Page Up, Page Down, the help, mistyped keys and changes of mind.

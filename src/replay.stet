@@ -168,6 +168,11 @@ pub proof fn advice_never_misleads(job: Job, each: Review) {
   // Nobody is told that a test was both wasted and well chosen.
   claim if each.verdict is :wasted { each.advice is not :nothing_better }
 
+  // The only swap that goes without advice is one that had no other valve under suspicion.
+  claim if each.step.test is :replace(block) and each.advice is :nothing_better {
+    all_in(each.before, block)
+  }
+
   // Following the advice never wastes a test or a good valve.
   claim match each.advice {
     :more_informative(test) | :quicker(test) => not tells_nothing(job.radio, each.before, test)
