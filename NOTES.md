@@ -3,7 +3,6 @@
 ## Open questions
 - SPEC.md doesn't say what makes one test more informative than another. Here it's the one that leaves fewer suspects on average, with every suspect equally likely. Bench time only breaks ties.
 - The swap that cures the set is never called wasted, even when every suspect was in that valve and so would have given the same reading. SPEC.md says "only when", which allows that.
-- Should a guessed swap ever be "Well chosen"? It is when it splits the suspects better than any measurement or injection, as the last step of `mc id ry rc` does in job 30054. The alternative is to advise the best measurement or injection whenever two valves are under suspicion.
 - Should tests be scored by the valves that they leave, and not the faults? A valve that's dead and the same valve shorted count as two suspects, though one swap cures both. So after `ma ie ry` in job 30001, `mf` is sure to settle the valve, but `my`, which isn't, is called "As good, and quicker".
 - Should `q` ask before it drops an unfinished job, as giving up does? It doesn't, and the job's number goes off the screen with it.
 
@@ -16,9 +15,11 @@
 6. I'm charged bench time once for each action, and never for a mistyped key.
 7. I'm shown each reading as soon as I've paid for it.
 8. A slip onto another action's key, between an action and its letter, never costs me bench time.
+9. A swap is never called well chosen while another valve was under suspicion.
 
 ## The owner's decisions
 - A different action's key closes an open measure, inject or replace question and opens no other, since nobody can tell a slip from a change of mind.
+- A guess is never praised. While two or more valves are under suspicion, the best measurement or injection is charted beside any swap. It's headed "Test before you swap" unless it's more informative, or as good and quicker. The summary calls a lucky repair a lucky guess.
 
 ## Other rules
 - Every one of a radio's faults is equally likely to be the hidden one.

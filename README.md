@@ -53,7 +53,8 @@ In the replay:
 - At each step, the suspects are exactly those of the radio's faults that fit your readings so far, each listed once. The real one is never crossed off.
 - A test is called wasted just when all the remaining suspects would have given the same reading, except that the swap that cures the set never is. That swap is called lucky just when another valve was still under suspicion.
 - A test's score is the number of suspects that it would leave, added up over each suspect being the real fault. What it counts for the real one is what the test then leaves. The counts for its bars are exact too.
-- If every suspect was in one valve, you're told to replace it, unless you did. Otherwise you're shown the best measurement or injection just when it leaves fewer suspects on average than your test, or as few in less time, judged on the suspects that you had beforehand. "Well chosen" means that none does.
+- If every suspect was in one valve, you're told to replace it, unless you did. Otherwise the best measurement or injection is called more informative, or as good and quicker, just when it leaves fewer suspects on average than your test, or as few in less time, judged on the suspects that you had beforehand. "Well chosen" means that none does.
+- A swap is never well chosen while another valve was under suspicion. You're always shown the best measurement or injection beside it, and if that doesn't beat the swap, the advice is "Test before you swap".
 - A wasted test is never well chosen, and following the advice never wastes a test or a good valve.
 - The old hand never goes on forever, and replaces the faulty valve and no other, and only once its own readings have ruled out all the rest.
 

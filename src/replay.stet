@@ -11,8 +11,9 @@ pub type Verdict = wasted | useful | lucky_repair | sure_repair
 
 pub type Advice =
   | more_informative(Test)
-  | quicker(Test)   // It's just as informative.
-  | replace(Block)  // Every suspect was in this valve.
+  | quicker(Test)     // It's just as informative.
+  | test_first(Test)  // It's less informative than the swap, but that was a guess.
+  | replace(Block)    // Every suspect was in this valve.
   | nothing_better
 
 pub data Review {
@@ -47,6 +48,8 @@ fn advice(radio: Radio, suspects: [Fault], chosen: Test) -> Advice {
     :more_informative(best)
   } else if saving == 0 and minutes_for(best) < minutes_for(chosen) {
     :quicker(best)
+  } else if chosen is :replace(_) {
+    :test_first(best)
   } else {
     :nothing_better
   }
@@ -58,7 +61,7 @@ spec fn is_sound(radio: Radio, suspects: [Fault], chosen: Test, given: Advice) -
     return match given {
       :replace(block) => all_in(suspects, block) and chosen != :replace(block)
       :nothing_better => chosen is :replace(block) and all_in(suspects, block)
-      :more_informative(_) | :quicker(_) => false
+      :more_informative(_) | :quicker(_) | :test_first(_) => false
     }
   }
 
@@ -71,7 +74,11 @@ spec fn is_sound(radio: Radio, suspects: [Fault], chosen: Test, given: Advice) -
       and is_unbeaten(radio, suspects, test)
       and left_overall(radio, suspects, test) == left
       and minutes_for(test) < minutes_for(chosen)
-    :nothing_better => is_unbeaten(radio, suspects, chosen)
+    :test_first(test) => radio.probes().has(test)
+      and is_unbeaten(radio, suspects, test)
+      and is_unbeaten(radio, suspects, chosen)
+      and chosen is :replace(_)
+    :nothing_better => is_unbeaten(radio, suspects, chosen) and chosen is not :replace(_)
     :replace(_) => false
   }
 }
@@ -175,13 +182,18 @@ pub proof fn advice_never_misleads(job: Job, each: Review) {
 
   // Following the advice never wastes a test or a good valve.
   claim match each.advice {
-    :more_informative(test) | :quicker(test) => not tells_nothing(job.radio, each.before, test)
+    :more_informative(test) | :quicker(test) | :test_first(test) =>
+      not tells_nothing(job.radio, each.before, test)
     :replace(block) => block == job.hidden_fault().block()
     :nothing_better => true
   }
 
   if is_certain(each.before) { return }
-  best = if each.advice is :more_informative(test) | :quicker(test) { test } else { each.step.test }
+  best = match each.advice {
+    :more_informative(test) | :quicker(test) | :test_first(test) => test
+    else => each.step.test
+  }
+
   unbeaten_test_tells_something(job.radio, each.before, best)
 }
 

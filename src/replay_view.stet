@@ -126,6 +126,7 @@ fn advice(radio: Radio, review: Review) {
   match review.advice {
     :more_informative(test) => forecast(radio, review.before, "More informative", test)
     :quicker(test) => forecast(radio, review.before, "As good, and quicker", test)
+    :test_first(test) => forecast(radio, review.before, "Test before you swap", test)
     :replace(block) => {
       ui.label("Better: replace valve {letter(radio, block)}", style: bold)
       ui.text("Every suspect was in that valve, so there was no need to test any more.")
@@ -181,6 +182,11 @@ fn own_summary(state: Replay) -> Text {
 
   effort =
     "{bench_minutes(job.steps)} min and {job.steps.size.with_noun("step", "steps")}, with {waste}"
+  if reviews.last()?.verdict == :lucky_repair {
+    return "You repaired it in {effort}. Another valve was still under suspicion, so it was a"
+      + " lucky guess."
+  }
+
   if job.is_repaired() { return "You repaired it in {effort}." }
 
   suspects = reviews.last()?.after else job.radio.faults()

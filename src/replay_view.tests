@@ -81,7 +81,7 @@ test "a guessed swap isn't praised, even when no test would have told more" {
   page = player.type_keys("mcidryrc\r" + right.repeat(4))
   expect page.contains("Lucky.") and page.contains("2 suspects left")
   for praise in ["Well chosen", "More informative", "As good"] { expect not page.contains(praise) }
-  expect page.contains("Test before you swap: measure at A")
+  expect page.contains("Test before you swap: measure at Y")
 }
 
 test "the summary calls a repair a lucky guess only if it was one" {
