@@ -1,16 +1,13 @@
 # Notes
 
 ## Open questions
-- SPEC.md doesn't say what makes one test more informative than another. Here it's the one that leaves fewer suspects on average, with every suspect equally likely. Bench time only breaks ties.
-- The swap that cures the set is never called wasted, even when every suspect was in that valve and so would have given the same reading. SPEC.md says "only when", which allows that.
-- Should tests be scored by the valves that they leave, and not the faults? A valve that's dead and the same valve shorted count as two suspects, though one swap cures both. So after `ma ie ry` in job 30001, `mf` is sure to settle the valve, but `my`, which isn't, is called "As good, and quicker".
-- Should `q` ask before it drops an unfinished job, as giving up does? It doesn't, and the job's number goes off the screen with it.
+None.
 
 ## Rules that must always hold
 1. The fault is fixed before my first test, and every reading agrees with it.
 2. The replay's suspects are exactly the faults that fit my readings so far, so the real one is never crossed off.
 3. My test is called wasted only when all the remaining suspects would have given the same reading.
-4. A test that the replay calls more informative really is, judged by what I knew then and not by hindsight.
+4. A test that the replay calls more informative really leaves fewer valves on average, judged by what I knew then and not by hindsight, and following the advice never wastes a test.
 5. I can find every fault by testing, and the set plays again when I replace the faulty valve, and only then.
 6. I'm charged bench time once for each action, and never for a mistyped key.
 7. I'm shown each reading as soon as I've paid for it.
@@ -20,6 +17,10 @@
 ## The owner's decisions
 - A different action's key closes an open measure, inject or replace question and opens no other, since nobody can tell a slip from a change of mind.
 - A guess is never praised. While two or more valves are under suspicion, the best measurement or injection is charted beside any swap. It's headed "Test before you swap" unless it's more informative, or as good and quicker. The summary calls a lucky repair a lucky guess.
+- A test is judged by the valves that it leaves. Suppose each remaining suspect in turn to be the real fault, all equally likely, and count the different valves still under suspicion after the test. The lower the average, the more informative the test. Bench time breaks ties, then measurements come before injections, and then the earlier letter. The replay's advice and charts, the step advised after giving up and the old hand all use this measure. The suspects are still faults, and decide what's wasted or useful.
+- Tests aren't scored by entropy.
+- The swap that cures the set is never wasted, even when every suspect would have given that reading.
+- `q` quits at once, without asking.
 
 ## Other rules
 - Every one of a radio's faults is equally likely to be the hidden one.
