@@ -41,19 +41,21 @@ Letters work in either case. For example, `mc`, `md` and `rd` mend job 30000 in 
 
 While `m`, `i` or `r` is waiting for its letter, a different action's key closes the question and opens no other. That's free, and the prompt says that nothing was done, so `m` `r` `e` costs nothing. The same action's key again, or any other wrong key, leaves the question open.
 
+The replay judges a test by how many valves it leaves under suspicion, on average over the suspects. A suspect is a fault, so a valve that may be either dead or shorted is two suspects, but one valve.
+
 ## What's proved
 On the bench:
 - A job starts with its number's radio and fault, and no key changes either, or takes back a step. Every reading is the one that the radio's model gives for that fault.
 - With no question open, an action's key and then a block's letter take just that test, and are charged once, at that action's price. The exception is an injection into the rectifier or a supply, which is refused. Any other key is free, and canceling leaves no question open. An action's key is never taken for a block's letter.
 - While an action is waiting for its letter, a different action's key closes the question, and neither it nor the key after it is charged. Any other wrong key leaves the question open.
 - Replacing the faulty valve cures the set, and nothing else does. Only that, or `s` and then `y`, ends the job, and it then stays over. The job reveals its fault just when it's over.
-- Any two faults of any radio can be told apart by a measurement or an injection.
+- Any two faults of any radio can be told apart by a measurement or an injection. Whatever the fault, one of those rules out any other valve.
 
 In the replay:
 - At each step, the suspects are exactly those of the radio's faults that fit your readings so far, each listed once. The real one is never crossed off.
 - A test is called wasted just when all the remaining suspects would have given the same reading, except that the swap that cures the set never is. That swap is called lucky just when another valve was still under suspicion.
-- A test's score is the number of suspects that it would leave, added up over each suspect being the real fault. What it counts for the real one is what the test then leaves. The counts for its bars are exact too.
-- If every suspect was in one valve, you're told to replace it, unless you did. Otherwise the best measurement or injection is called more informative, or as good and quicker, just when it leaves fewer suspects on average than your test, or as few in less time, judged on the suspects that you had beforehand. "Well chosen" means that none does.
+- A test's score is the number of different valves that it would leave under suspicion, added up over each suspect being the real fault. What it counts for the real one is the valves that the test then leaves. Each of its bars counts just the valves left after that reading.
+- If every suspect was in one valve, you're told to replace it, unless you did. Otherwise the best measurement or injection is called more informative, or as good and quicker, just when it leaves fewer valves on average than your test, or as few in less time, judged on the suspects that you had beforehand. "Well chosen" means that none does.
 - A swap is never well chosen while another valve was under suspicion. You're always shown the best measurement or injection beside it, and if that doesn't beat the swap, the advice is "Test before you swap".
 - A wasted test is never well chosen, and following the advice never wastes a test or a good valve.
 - The old hand never goes on forever, and replaces the faulty valve and no other, and only once its own readings have ruled out all the rest.
@@ -63,6 +65,7 @@ The proofs start at the keys that are passed to the bench, and stop at the value
 ## What's only tested
 - That the model's readings follow the wiring, that the diagram shows that wiring, and that the old hand needs at most six steps. These are tried on every radio that a job number can give.
 - That the old hand takes the most informative test each time, and that the step advised after giving up is the one that it would take.
+- That of tests that are as informative and as quick, a measurement is advised before an injection, and then the earlier letter.
 - Inventing the radios and their faults. All 30,000 jobs are pinned by fingerprints, and each kind of set's faults come up about equally often.
 - The prices, which keys reach the bench, and all that's on the screen. Whole jobs are played by their keys, and the notebook, suspects, verdicts, charts, advice and summary are compared with a plain model.
 - That the screen doesn't give the fault away. For one radio with each choice of stages, jobs with different faults look the same, colors included, for as long as their readings agree.

@@ -1,15 +1,24 @@
 // What can be worked out from the readings alone. Nothing here is given the real fault.
 import ./job { Step }
-import ./radio { Block, Fault, Radio, Reading, Test, faults_can_be_told_apart, minutes_for }
+import ./radio {
+  Block, Fault, Radio, Reading, Test, minutes_for, rules_out, valves_can_be_ruled_out,
+}
 
 // How many suspects are left after the test, if `real` is the fault.
 pub spec fn left_if(radio: Radio, suspects: [Fault], test: Test, real: Fault) -> Int {
   suspects.count(fault => radio.reading(fault, test) == radio.reading(real, test))
 }
 
+// How many of the radio's valves are still under suspicion if the test gives this reading.
+pub spec fn valves_left(radio: Radio, suspects: [Fault], test: Test, reading: Reading) -> Int {
+  radio.blocks().count(block => {
+    suspects.any(fault => fault.block() == block and radio.reading(fault, test) == reading)
+  })
+}
+
 // The same, added up over every fault that could be the real one.
 pub spec fn left_overall(radio: Radio, suspects: [Fault], test: Test) -> Int {
-  suspects.sum(real => left_if(radio, suspects, test, real))
+  suspects.sum(real => valves_left(radio, suspects, test, radio.reading(real, test)))
 }
 
 // Whether all the suspects would give the same reading.
@@ -19,7 +28,7 @@ pub spec fn tells_nothing(radio: Radio, suspects: [Fault], test: Test) -> Bool {
   }
 }
 
-// Whether no measurement or injection leaves fewer suspects, or as few in less time.
+// Whether no measurement or injection leaves fewer valves, or as few in less time.
 pub spec fn is_unbeaten(radio: Radio, suspects: [Fault], chosen: Test) -> Bool {
   left = left_overall(radio, suspects, chosen)
   every test in radio.probes() {
@@ -57,14 +66,19 @@ pub fn all_read_alike(radio: Radio, suspects: [Fault], test: Test) -> Bool {
   suspects.all(fault => radio.reading(fault, test) == radio.reading(first, test))
 }
 
-// Supposes in turn that each suspect is the real fault, and adds up how many suspects the test
+// A valve that may be either dead or shorted is two suspects, but counts once here.
+pub fn valve_count(radio: Radio, suspects: [Fault]) -> Int {
+  radio.blocks().count(block => suspects.any(fault => fault.block() == block))
+}
+
+// Supposes in turn that each suspect is the real fault, and adds up how many valves the test
 // would leave. Divided by the number of suspects, that's how many it leaves on average. The lower
 // it is, the more informative the test.
 pub fn total_left(radio: Radio, suspects: [Fault], test: Test) -> Int {
   claim result == left_overall(radio, suspects, test)
 
-  readings = suspects.map(fault => radio.reading(fault, test))
-  readings.sum(real => readings.count(reading => reading == real))
+  valves = outcomes(radio, suspects, test)
+  suspects.sum(real => valves[radio.reading(real, test)])
 }
 
 // The most informative measurement or injection, and the quickest of those that tie.
@@ -84,14 +98,31 @@ pub fn certain_block(suspects: [Fault]) -> Block? {
   if suspects.all(fault => fault.block() == block) { block } else { none }
 }
 
-// How many suspects would give each reading that the test could have.
+// How many valves would be left after each reading that the test could have.
 pub fn outcomes(radio: Radio, suspects: [Fault], test: Test) -> Map<Reading, Int> {
   claim every reading: Reading {
-    (result.get(reading) else 0) == suspects.count(fault => radio.reading(fault, test) == reading)
+    (result.get(reading) else 0) == valves_left(radio, suspects, test, reading)
   }
 
   var counts = Map<Reading, Int>()
-  for fault in suspects { counts.increment(radio.reading(fault, test)) }
+  groups = suspects.group_by(fault => radio.reading(fault, test))
+  for reading, group in groups {
+    invariant every seen: Reading {
+      if groups.has(seen) and not _rest.has(seen) {
+        counts.get(seen) == valves_left(radio, suspects, test, seen)
+      } else {
+        not counts.has(seen)
+      }
+    }
+
+    prove every fault: Fault {
+      group.has(fault) == (suspects.has(fault) and radio.reading(fault, test) == reading)
+    }
+
+    prove valve_count(radio, group) == valves_left(radio, suspects, test, reading)
+    counts[reading] = valve_count(radio, group)
+  }
+
   counts
 }
 
@@ -103,18 +134,19 @@ pub proof fn unbeaten_test_tells_something(radio: Radio, suspects: [Fault], chos
 
   one = suspects[0]
   other = suspects.first_where(fault => fault.block() != one.block()) else return
-  faults_can_be_told_apart(radio, one, other)
-  telling = radio.probes()
-      .first_where(test => radio.reading(one, test) != radio.reading(other, test))
-    else return
-  leaves_all_just_if_it_tells_nothing(radio, suspects, telling)
-  leaves_all_just_if_it_tells_nothing(radio, suspects, chosen)
-}
+  valves_can_be_ruled_out(radio, one, other)
+  telling =
+    radio.probes().first_where(test => rules_out(radio, test, one, other.block())) else return
+  if not tells_nothing(radio, suspects, chosen) { return }
 
-proof fn leaves_all_just_if_it_tells_nothing(radio: Radio, suspects: [Fault], test: Test) {
-  claim if tells_nothing(radio, suspects, test) {
-    left_overall(radio, suspects, test) == suspects.size * suspects.size
-  } else {
-    left_overall(radio, suspects, test) < suspects.size * suspects.size
+  // The idle test leaves every valve, and the other leaves fewer if `one` is the real fault.
+  prove every real in suspects {
+    valves_left(radio, suspects, telling, radio.reading(real, telling))
+      <= valves_left(radio, suspects, chosen, radio.reading(real, chosen))
   }
+
+  prove radio.blocks().has(other.block())
+  prove valves_left(radio, suspects, telling, radio.reading(one, telling))
+    < valves_left(radio, suspects, chosen, radio.reading(one, chosen))
+  prove left_overall(radio, suspects, telling) < left_overall(radio, suspects, chosen)
 }

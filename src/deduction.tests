@@ -13,7 +13,7 @@ test "a silent set's last stage has nothing to tell" {
   expect not all_read_alike(radio, radio.faults(), :measure(:rectifier))
 }
 
-test "an even split leaves fewer suspects than a swap does" {
+test "an even split leaves fewer valves than a swap does" {
   radio = small_radio()
   expect total_left(radio, radio.faults(), :measure(:stage(:rf))) == 3 * 3 + 4 * 4
   expect total_left(radio, radio.faults(), :replace(:stage(:rf))) == 1 * 1 + 6 * 6
@@ -28,7 +28,20 @@ test "of two equally informative tests, the quicker is best" {
 test "a supply can read three ways" {
   radio = large_radio()
   expect outcomes(radio, radio.faults(), :measure(:supply(:x)))
-    == Map.of_pairs([(:volts(:full), 13), (:volts(:absent), 2), (:volts(:weak), 3)])
+    == Map.of_pairs([(:volts(:full), 9), (:volts(:absent), 2), (:volts(:weak), 3)])
+}
+
+test "a test that only tells dead from shorted leaves every valve" {
+  suspects: List<Fault> = [
+    :dead(:stage(:rf)),
+    :dead(:stage(:first_if)),
+    :shorted(:rf),
+    :shorted(:first_if),
+  ]
+  supply = Test.measure(:supply(:x))
+  expect not all_read_alike(large_radio(), suspects, supply)
+  expect total_left(large_radio(), suspects, supply) == 4 * 2
+  expect best_probe(large_radio(), suspects) == :measure(:stage(:rf))
 }
 
 test "two faults of one valve need no telling apart" {

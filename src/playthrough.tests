@@ -14,12 +14,18 @@ fn left_by(radio: Radio, suspects: [Fault], test: Test, real: Fault) -> List<Fau
   suspects.filter(fault => radio.reading(fault, test) == radio.reading(real, test))
 }
 
+fn valves(suspects: [Fault]) -> Size { Set.of(suspects.map(fault => fault.block())).size }
+
 fn score(radio: Radio, suspects: [Fault], test: Test) -> Int {
-  suspects.sum(real => left_by(radio, suspects, test, real).size)
+  suspects.sum(real => valves(left_by(radio, suspects, test, real)))
 }
 
+// Ties go by time, then to a measurement, and then to the earlier letter.
 fn best_probe(radio: Radio, suspects: [Fault]) -> Test {
-  radio.probes().sorted_by(test => (score(radio, suspects, test), price(test)))[0]
+  radio.probes()
+    .sorted_by(test => {
+      (score(radio, suspects, test), price(test), test is :inject(_), keys_for(radio, test)[1])
+    })[0]
 }
 
 fn next_step(radio: Radio, suspects: [Fault]) -> Test {
@@ -42,13 +48,15 @@ fn half(screen: Str, left: Size) -> Text {
 }
 
 fn check_chart(chart: Str, radio: Radio, suspects: [Fault], test: Test) {
+  var squares = 0
   for reading, group in suspects.group_by(fault => radio.reading(fault, test)) {
-    expect chart.contains("{reading_text(reading)} {"■".repeat(group.size)} {group.size} ")
+    expect chart.contains("{reading_text(reading)} {"■".repeat(valves(group))} {valves(group)} ")
+    squares += valves(group)
   }
 
-  expect chart.count("■") == suspects.size
+  expect chart.count("■") == squares
   average = F64(score(radio, suspects, test)) / F64(suspects.size)
-  expect chart.contains("Leaves {average.to_fixed(1)} on average, in {price(test)} min")
+  expect chart.contains("Leaves {average.to_fixed(1)} valves on average, {price(test)} min")
 }
 
 fn check_advice(advice: Str, job: Order, suspects: [Fault], chosen: Test) {

@@ -167,3 +167,20 @@ pub proof fn faults_can_be_told_apart(radio: Radio, a: Fault, b: Fault) {
   telling = telling_apart(radio, a, b)
   prove radio.probes().has(telling) and radio.reading(a, telling) != radio.reading(b, telling)
 }
+
+// Whether no fault in this block's valve would give the reading that `real` does.
+pub spec fn rules_out(radio: Radio, test: Test, real: Fault, block: Block) -> Bool {
+  every fault: Fault {
+    if fault.block() == block { radio.reading(fault, test) != radio.reading(real, test) }
+  }
+}
+
+// Telling two faults apart may still leave both valves under suspicion, since either may have
+// another fault. But whatever the fault is, some test rules out any other valve altogether.
+pub proof fn valves_can_be_ruled_out(radio: Radio, real: Fault, other: Fault) {
+  require radio.faults().has(real), radio.faults().has(other), real.block() != other.block()
+  claim any test in radio.probes() { rules_out(radio, test, real, other.block()) }
+
+  telling = telling_apart(radio, real, other)
+  prove radio.probes().has(telling) and rules_out(radio, telling, real, other.block())
+}

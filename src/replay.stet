@@ -1,7 +1,7 @@
 // Goes back over a job, and judges each step by what was known when it was taken.
 import ./deduction {
   all_in, all_read_alike, best_probe, certain_block, is_certain, is_unbeaten, left_if, left_overall,
-  narrowed, tells_nothing, total_left, unbeaten_test_tells_something,
+  narrowed, tells_nothing, total_left, unbeaten_test_tells_something, valve_count, valves_left,
 }
 import ./job { Job, Step }
 import ./radio { Block, Fault, Radio, Test, minutes_for }
@@ -109,9 +109,15 @@ pub fn review(job: Job) -> List<Review> {
     each.before.has(job.hidden_fault()) and each.after.has(job.hidden_fault())
   }
 
-  // What a test's score counted for the real fault is just what the test then left.
   claim every each in result {
     each.after.size == left_if(job.radio, each.before, each.step.test, job.hidden_fault())
+  }
+
+  // What a test's score counted for the real fault is just the valves that the test then left.
+  claim every each in result {
+    reading = job.radio.reading(job.hidden_fault(), each.step.test)
+    valve_count(job.radio, each.after)
+      == valves_left(job.radio, each.before, each.step.test, reading)
   }
 
   // The swap that cures the set is lucky if another valve was under suspicion, and otherwise sure.

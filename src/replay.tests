@@ -43,15 +43,15 @@ test "with two valves left, a test is quicker than a swap" {
   expect reviews[1].advice == :quicker(:measure(:stage(:audio)))
 }
 
-// Counts the suspects that the test would leave by really trying it on each of them.
+// Counts the valves that the test would leave by really trying it on each of them.
 fn left_by_trial(radio: Radio, suspects: [Fault], test: Test) -> Int {
   suspects.sum(real => {
     after = reviews_of(radio, real, [test])[0].after
-    suspects.count(fault => after.has(fault))
+    Set.of(suspects.filter(fault => after.has(fault)).map(fault => fault.block())).size
   })
 }
 
-test "a more informative test leaves fewer suspects when it's tried" (
+test "a more informative test leaves fewer valves when it's tried" (
   number: JobNumber,
   choices: [u8; 4],
 ) {

@@ -82,9 +82,9 @@ fn start_page(radio: Radio) {
     suspects_line(radio, radio.faults(), "")
     ui.label("")
     ui.text(
-      "Each test is judged by what you knew when you chose it. Its bars show how many suspects"
-        + " would have given each reading. The more evenly a test splits them, the fewer it leaves"
-        + " on average."
+      "Each test is judged by what you knew when you chose it. Its bars show how many valves"
+        + " each reading would have left under suspicion. The fewer it leaves on average over"
+        + " all the suspects, the more informative it is."
     )
     ui.label("")
     ui.styled_text([
@@ -139,7 +139,7 @@ fn advice(radio: Radio, review: Review) {
   }
 }
 
-// Charts how a test would split the suspects, with a square for each.
+// Charts the valves that each of a test's readings would leave, with a square for each.
 fn forecast(radio: Radio, suspects: [Fault], title: Str, test: Test) {
   ui.label("{title}: {test_text(radio, test)}", style: bold)
   for outcome in outcomes(radio, suspects, test).entry_list().sorted_by(each => -each.value) {
@@ -151,7 +151,7 @@ fn forecast(radio: Radio, suspects: [Fault], title: Str, test: Test) {
   }
 
   average = F64(total_left(radio, suspects, test)) / F64(suspects.size)
-  ui.label("Leaves {average.to_fixed(1)} on average, in {minutes_for(test)} min", style: dim)
+  ui.label("Leaves {average.to_fixed(1)} valves on average, {minutes_for(test)} min", style: dim)
 }
 
 fn summary_page(state: Replay) {

@@ -6,8 +6,8 @@ const left = "\x1b[D"
 const end = "\x1b[F"
 
 // Job 30000 has seven stages, A to G. Its fault is that valve D is dead.
-fn replay_page(job_keys: Str, number: Size) -> Text {
-  var player = Player.new(30_000)
+fn replay_page(job_keys: Str, number: Size, job: JobNumber = 30_000) -> Text {
+  var player = Player.new(job)
   player.type_keys(job_keys + "\r" + right.repeat(number))
 }
 
@@ -19,18 +19,18 @@ test "a step shows the suspects left, and a more informative test beside the cho
     ╭ Step 2 of 3: measure at B, clear signal ─────────────────────────────────────╮
     │ Useful. It cleared 8 of 17 suspects.                                         │
     │ 9 suspects left: C D E F G X dead, or C F G shorted                          │
-    │ Your choice: measure at B              More informative: measure at C        │
-    │ clear signal ■■■■■■■■■ 9               no signal    ■■■■■■■■■ 9              │
-    │ no signal    ■■■■■■ 6                  clear signal ■■■■ 4                   │
-    │ faint signal ■■ 2                      faint signal ■■■■ 4                   │
-    │ Leaves 7.1 on average, in 3 min        Leaves 6.6 on average, in 3 min       │
+    │ Your choice: measure at B              More informative: inject at D         │
+    │ clear signal ■■■■■■ 6                  loud sound   ■■■■■ 5                  │
+    │ no signal    ■■■■ 4                    no sound     ■■■■■ 5                  │
+    │ faint signal ■■ 2                      faint sound  ■■ 2                     │
+    │ Leaves 4.8 valves on average, 3 min    Leaves 4.6 valves on average, 3 min   │
     ╰──────────────────────────────────────────────────────────────────────────────╯
     """
 }
 
 expect replay_page("rd", 0).contains("18 suspects: A B C D E F G W X Y Z dead, or A B C D E F G")
 expect replay_page("rd", 1).contains("Lucky.")
-expect replay_page("mcrd", 1).contains("Well chosen")
+expect replay_page("mbrd", 1).contains("Well chosen")
 expect replay_page("mbmbrd", 2).contains("Wasted. All 9 suspects would have given the same reading")
 expect replay_page("mcmdrd", 3).contains("Repaired. Your tests had ruled out every other valve.")
 expect replay_page("mcmdmard", 3).contains("Better: replace valve D")
@@ -39,7 +39,7 @@ expect replay_page("mbicmdrd", 4).contains("As good, and quicker: measure at X")
 test "the summary adds up the waste, and shows an old hand's way" {
   summary = replay_page("mcmcrard", 5)
   expect summary.contains("You repaired it in 26 min and 4 steps, with 2 wasted (13 min).")
-  expect summary.contains("takes 19 min: measure at C, measure at E,")
+  expect summary.contains("takes 21 min: measure at B, measure at D,")
 }
 
 test "after giving up, the summary says what to try next" {
@@ -77,15 +77,101 @@ test "no page of any replay is cut short" (number: JobNumber, choices: [(u8, u8)
 }
 
 test "a guessed swap isn't praised, even when no test would have told more" {
-  var player = Player.new(30_054)
-  page = player.type_keys("mcidryrc\r" + right.repeat(4))
+  page = replay_page("mcidryrc", 4, job: 30_054)
   expect page.contains("Lucky.") and page.contains("2 suspects left")
   for praise in ["Well chosen", "More informative", "As good"] { expect not page.contains(praise) }
-  expect page.contains("Test before you swap: measure at Y")
+  expect charts(page) == """
+    Your choice: replace valve C           Test before you swap: measure at A
+    still silent ■■ 2                      clear signal ■■ 2
+    it plays     ■ 1                       no signal    ■ 1
+    Leaves 1.5 valves on average, 10 min   Leaves 1.8 valves on average, 3 min
+    """
+
+  injection = replay_page("mcidryrc", 2, job: 30_054)
+  expect injection.contains("Well chosen") and injection.contains("Leaves 3.3 valves")
 }
 
 test "the summary calls a repair a lucky guess only if it was one" {
-  var player = Player.new(30_054)
-  expect player.type_keys("mcidryrc\r" + end).contains("it was a lucky guess.")
+  expect replay_page("mcidryrc", 5, job: 30_054).contains("it was a lucky guess.")
   expect not replay_page("mcmdrd", 4).lower_ascii().contains("luck")
+}
+
+// The charts on a console's step page, with each row trimmed.
+fn charts(page: Str) -> Text {
+  rows = page.lines()[17..22].map(line => Text(line.replace("│", "").trim()))
+  rows.filter(row => not row.is_empty()).join("\n")
+}
+
+test "a swap at the start leaves far more valves than a measurement" {
+  expect replay_page("mrrd", 1).contains("Lucky.")
+  expect charts(replay_page("mrrd", 1)) == """
+    Your choice: replace valve D           More informative: measure at B
+    still silent ■■■■■■■■■■ 10             clear signal ■■■■■■ 6
+    it plays     ■ 1                       no signal    ■■■■■ 5
+    Leaves 9.0 valves on average, 10 min   faint signal ■■ 2
+    Leaves 5.2 valves on average, 3 min
+    """
+  expect replay_page("mrrd", 2).contains("You repaired it in 10 min and 1 step")
+  expect replay_page("mrrd", 2).contains("lucky guess")
+}
+
+test "a test that's sure to settle the valve is well chosen" {
+  page = replay_page("maierymfsy", 4, job: 30_001)
+  expect page.contains("Useful. It cleared 2 of 3 suspects.")
+  expect charts(page) == """
+    Your choice: measure at F              Well chosen
+    no signal    ■ 1                       No other measurement or injection
+    clear signal ■ 1                       would have been more informative.
+    Leaves 1.0 valves on average, 3 min
+    """
+}
+
+test "it beats a quicker one that may not" {
+  expect charts(replay_page("maierymysy", 4, job: 30_001)) == """
+    Your choice: measure at Y              More informative: measure at F
+    full voltage ■■ 2                      no signal    ■ 1
+    low voltage  ■ 1                       clear signal ■ 1
+    Leaves 1.7 valves on average, 2 min    Leaves 1.0 valves on average, 3 min
+    """
+  expect replay_page("maierymysy", 5, job: 30_001).contains("next step was to measure at F.")
+}
+
+test "the verdict counts faults, and the charts and the old hand count valves" {
+  expect replay_page("mcmdrd", 1).contains("It cleared 14 of 18 suspects.")
+  expect charts(replay_page("mcmdrd", 1)) == """
+    Your choice: measure at C              More informative: measure at B
+    no signal    ■■■■■■■ 7                 clear signal ■■■■■■ 6
+    clear signal ■■■■ 4                    no signal    ■■■■■ 5
+    faint signal ■■■■ 4                    faint signal ■■ 2
+    Leaves 5.7 valves on average, 3 min    Leaves 5.2 valves on average, 3 min
+    """
+  expect charts(replay_page("mcmdrd", 3)) == """
+    Your choice: replace valve D
+    it plays     ■ 1
+    Leaves 1.0 valves on average, 10 min
+    """
+
+  summary = replay_page("mcmdrd", 4)
+  expect summary.contains("takes 21 min: measure at B, measure at D, ")
+  expect summary.contains("measure at X, measure at C, replace valve D.")
+}
+
+test "a kitchen set has one fault to a valve" {
+  page = replay_page("mbsy", 1, job: 10_000)
+  for text in ["no signal    ■■■■ 4", "clear signal ■■■■ 4", "Leaves 4.0 valves", "Well chosen"] {
+    expect page.contains(text)
+  }
+
+  summary = replay_page("mbsy", 2, job: 10_000)
+  expect summary.contains("takes 18 min: measure at B, inject at D, ")
+  expect summary.contains("measure at Y, replace valve Y.")
+}
+
+// No line of a chart is longer.
+expect replay_page("rwrwsy", 2).contains("│ Leaves 10.0 valves on average, 10 min ")
+
+test "the first page explains the bars, and still has room for the marks" {
+  page = replay_page("rd", 0)
+  expect page.contains("many valves each reading would have left") and not page.contains("…")
+  expect page.contains("(A)! the fault")
 }
