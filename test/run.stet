@@ -27,10 +27,16 @@ fn main() {
   terminal = Exec.stream(child, :input) else panic("it has no terminal")
   var screen = tui.Pane.new(80, 24, 0)
   wait_for(terminal, edit screen, "Job 30000")
-  terminal.add("mcrd".bytes)
+  terminal.add("mr".bytes)
+  wait_for(terminal, edit screen, "nothing was done")
+  terminal.add("emcrd".bytes)
   wait_for(terminal, edit screen, "It plays!")
   terminal.add("\r\r".bytes)
   wait_for(terminal, edit screen, "Useful. It cleared 14 of 18 suspects.")
+  wait_for(terminal, edit screen, "Leaves 5.7 valves")
+  terminal.add("\x1b[F".bytes)
+  wait_for(terminal, edit screen, "You repaired it in 13 min")
+  wait_for(terminal, edit screen, "lucky guess")
 
   // A far longer job than anyone would do.
   terminal.add("n3".bytes)
