@@ -39,7 +39,7 @@ fn lookalikes(level: Level) -> List<List<Order>> {
 }
 
 // These show each prompt and complaint and the help, and ask too soon for the replay and a new job.
-const free_keys = "bn\r??snmh\x7fiw\x7fr\x7f"
+const free_keys = "bn\r??snmh\x7fiw\x7fr\x7fmr"
 
 test "two jobs look the same through every test that they read alike" {
   set_time_limit(120s)
