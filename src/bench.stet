@@ -154,6 +154,7 @@ pub fn Bench.press(edit self, key: Char) {
 }
 
 // After a slip onto another action's key, no letter is charged, whichever action it was meant for.
+// Nothing calls this. It's a function because a claim can't press keys by itself.
 pub fn slip_is_free(take bench: Bench, meant: Action, slip: Char, letter: Char) -> Bool {
   require bench.prompt == :target(meant)
   require slip is 'm' | 'M' | 'i' | 'I' | 'r' | 'R', slip.lower_ascii() != meant.key

@@ -139,7 +139,7 @@ pub proof fn unbeaten_test_tells_something(radio: Radio, suspects: [Fault], chos
     radio.probes().first_where(test => rules_out(radio, test, one, other.block())) else return
   if not tells_nothing(radio, suspects, chosen) { return }
 
-  // The idle test leaves every valve, and the other leaves fewer if `one` is the real fault.
+  // `chosen` leaves every valve, and `telling` leaves fewer if `one` is the real fault.
   prove every real in suspects {
     valves_left(radio, suspects, telling, radio.reading(real, telling))
       <= valves_left(radio, suspects, chosen, radio.reading(real, chosen))

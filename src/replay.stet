@@ -109,6 +109,7 @@ pub fn review(job: Job) -> List<Review> {
     each.before.has(job.hidden_fault()) and each.after.has(job.hidden_fault())
   }
 
+  // A step leaves as many suspects as would have read like the real fault.
   claim every each in result {
     each.after.size == left_if(job.radio, each.before, each.step.test, job.hidden_fault())
   }
