@@ -4,7 +4,7 @@
 None.
 
 ## Rules that must always hold
-1. The fault is fixed before my first test, and every reading agrees with it.
+1. The fault is fixed before my first test, and every reading agrees with it. A retry's fault is fixed before my first new test, and every reading, kept or new, agrees with it.
 2. The replay's suspects are exactly the faults that fit my readings so far, so the real one is never crossed off.
 3. My test is called wasted only when all the remaining suspects would have given the same reading.
 4. A test that the replay calls more informative really leaves fewer valves on average, judged by what I knew then and not by hindsight, and following the advice never wastes a test.
@@ -13,11 +13,13 @@ None.
 7. I'm shown each reading as soon as I've paid for it.
 8. A slip onto another action's key, between an action and its letter, never costs me bench time.
 9. A swap is never called well chosen while another valve was under suspicion.
+10. The coach knows only my readings. What it shows is the same whichever suspect is the real fault, and agrees with the replay afterward.
+11. Asking the coach never costs bench time or changes the job.
 
 ## The owner's decisions
-- A different action's key closes an open measure, inject or replace question and opens no other, since nobody can tell a slip from a change of mind.
+- A different action's key closes an open measure, inject or replace question and opens no other, since nobody can tell a slip from a change of mind. In practice, `h` and `v` count as actions' keys, and the question that `v` opens is closed in the same way. In an ordinary job they're just wrong keys.
 - A guess is never praised. While two or more valves are under suspicion, the best measurement or injection is charted beside any swap. It's headed "Test before you swap" unless it's more informative, or as good and quicker. The summary calls a lucky repair a lucky guess.
-- A test is judged by the valves that it leaves. Suppose each remaining suspect in turn to be the real fault, all equally likely, and count the different valves still under suspicion after the test. The lower the average, the more informative the test. Bench time breaks ties, then measurements come before injections, and then the earlier letter. The replay's advice and charts, the step advised after giving up and the old hand all use this measure. The suspects are still faults, and decide what's wasted or useful.
+- A test is judged by the valves that it leaves. Suppose each remaining suspect in turn to be the real fault, all equally likely, and count the different valves still under suspicion after the test. The lower the average, the more informative the test. Bench time breaks ties, then measurements come before injections, and then the earlier letter. The replay's advice and charts, the step advised after giving up, the hint and the old hand all use this measure. The suspects are still faults, and decide what's wasted or useful.
 - Tests aren't scored by entropy.
 - The swap that cures the set is never wasted, even when every suspect would have given that reading.
 - `q` quits at once, without asking.
@@ -26,7 +28,12 @@ None.
 - Every one of a radio's faults is equally likely to be the hidden one.
 - Only a console's valves can short, and only those in its signal stages.
 - A new valve is always good, and no action causes a second fault.
-- The suspects aren't shown until the job is over.
+- In an ordinary job, the suspects aren't shown until it's over. In practice, the coach leaves when it's over.
+- A retry's fault is drawn from the suspects that the kept steps leave, all equally likely, the old one included.
+- A retry's summary counts the kept steps in my time, steps and waste, and in the old hand's time.
+- In practice, the newest reading stays at the foot of the notebook while the rest scroll. Where there's no room, the coach takes the place of the price list and its key to the signs.
+- In a replay, a question or its answer takes the place of the page's charts or text. While the question is open, Backspace cancels it, the other keys that turn the page still do, and `t`, `n`, `q`, `?` and the bench's keys are just wrong keys.
+- Counts and times have commas, on every screen. Job numbers don't.
 - A repeated test or swap is allowed, and is charged again.
 - A repair is called lucky if another valve was still under suspicion.
 - The old hand takes the most informative test each time, and swaps only when certain. That isn't always the quickest way, so it can be beaten.
