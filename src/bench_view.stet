@@ -4,17 +4,17 @@ import extra/term_ui as ui
 import extra/tui { Run, Style }
 import ./bench { Action, Bench, action_for, give_up_key }
 import ./diagram { reading_style }
-import ./job { bench_minutes }
+import ./job { Job, bench_minutes }
 import ./radio { minutes_for }
 import ./widgets { bold, dim, plain, styled }
-import ./words { block_named, fault_text, letter, reading_text, test_text }
+import ./words { block_named, fault_text, letter, minutes_text, reading_text, test_text }
 
 pub fn show(edit bench: Bench) {
   handle_keys(edit bench)
 
   job = bench.job
   faulty = job.revealed_fault().map(fault => fault.block())
-  widgets.header(bench, "Bench time {bench_minutes(job.steps)} min")
+  widgets.header(bench, "Bench time {minutes_text(bench_minutes(job.steps))}")
   widgets.centered(diagram.draw(job.radio, job.steps, block => if faulty == block {
     :faulty
   } else {
@@ -67,15 +67,21 @@ fn notebook(bench: Bench) {
     if ui.has_changed("steps", "{steps.size}") { ui.scroll_to("notebook", steps.size) }
 
     ui.scroll_list("notebook", steps.size, follows_end: true, takes_focus: false, at => {
-      step = steps[at]
-      ui.styled_text([
-        styled("{at + 1}  ".pad_start(4), dim),
-        plain(test_text(bench.job.radio, step.test).pad_end(17)),
-        styled(reading_text(step.reading).pad_end(13), reading_style(step.reading)),
-        styled("{minutes_for(step.test)} min".pad_start(6), dim),
-      ])
+      entry(bench.job, at)
     })
   })
+}
+
+fn entry(job: Job, at: Size) {
+  step = job.steps[at]
+  number = "{(at + 1).with_commas()}  ".pad_start(4)
+  test_width = if at + 1 < 10_000 { 17 } else { 16 }  // A longer number needs the spare column.
+  ui.styled_text([
+    styled(number, dim),
+    plain(test_text(job.radio, step.test).pad_end(test_width)),
+    styled(reading_text(step.reading).pad_end(13), reading_style(step.reading)),
+    styled("{minutes_for(step.test)} min".pad_start(6), dim),
+  ])
 }
 
 fn price_list() {

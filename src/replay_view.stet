@@ -9,7 +9,7 @@ import ./job { bench_minutes }
 import ./radio { Block, Fault, Radio, Test, minutes_for }
 import ./replay { Review }
 import ./widgets { bold, dim, plain, styled }
-import ./words { fault_text, letter, reading_text, suspects_text, test_text }
+import ./words { fault_text, letter, minutes_text, reading_text, suspects_text, test_text }
 
 pub type Replay { bench: Bench, fault: Fault, reviews: Frozen<List<Review>>, page: Size = 0 }
 
@@ -25,7 +25,7 @@ pub fn show(edit state: Replay) {
   handle_keys(edit state)
 
   steps = state.bench.job.steps.first_items(state.page)
-  widgets.header(state.bench, "Replay, at {bench_minutes(steps)} min")
+  widgets.header(state.bench, "Replay, at {minutes_text(bench_minutes(steps))}")
   widgets.centered(diagram.draw(state.bench.job.radio, steps, block => state.mark(block)))
 
   if state.page == 0 {
@@ -99,7 +99,8 @@ fn step_page(state: Replay) {
   radio = state.bench.job.radio
   review = state.reviews.value[state.page - 1]
   action = "{test_text(radio, review.step.test)}, {reading_text(review.step.reading)}"
-  page("Step {state.page} of {state.reviews.value.size}: {action}", () => {
+  position = "{state.page.with_commas()} of {state.reviews.value.size.with_commas()}"
+  page("Step {position}: {action}", () => {
     ui.styled_text(verdict_line(review))
     suspects_line(radio, review.after, " left")
     ui.row(gap: 2, () => {
@@ -163,7 +164,7 @@ fn summary_page(state: Replay) {
     ui.text(own_summary(state))
     ui.label("")
     ui.text(
-      "An old hand, who never guesses, takes {bench_minutes(route)} min: "
+      "An old hand, who never guesses, takes {minutes_text(bench_minutes(route))}: "
         + route.map(step => test_text(radio, step.test)).join(", ")
         + "."
     )
@@ -177,11 +178,11 @@ fn own_summary(state: Replay) -> Text {
   waste = if wasted.is_empty() {
     "none wasted"
   } else {
-    "{wasted.size} wasted ({bench_minutes(wasted)} min)"
+    "{wasted.size.with_commas()} wasted ({minutes_text(bench_minutes(wasted))})"
   }
 
-  effort =
-    "{bench_minutes(job.steps)} min and {job.steps.size.with_noun("step", "steps")}, with {waste}"
+  time = minutes_text(bench_minutes(job.steps))
+  effort = "{time} and {job.steps.size.with_noun("step", "steps")}, with {waste}"
   if reviews.last()?.verdict == :lucky_repair {
     return "You repaired it in {effort}. Another valve was still under suspicion, so it was a"
       + " lucky guess."

@@ -175,3 +175,16 @@ test "the first page explains the bars, and still has room for the marks" {
   expect page.contains("many valves each reading would have left") and not page.contains("…")
   expect page.contains("(A)! the fault")
 }
+
+test "a long job's counts and times have commas" {
+  set_time_limit(120s)
+  var player = Player.new(30_000)
+  bench = player.type_keys("ma".repeat(1001))
+  expect bench.contains("Job 30000") and bench.contains("Bench time 3,003 min")
+  expect bench.contains("1,001  measure at A     clear signal  3 min")
+
+  summary = player.type_keys("sy\r" + end)
+  expect summary.contains("Replay, at 3,003 min")
+  expect summary.contains("after 3,003 min and 1,001 steps, with 1,000 wasted (3,000 min).")
+  expect player.type_keys(left).contains("Step 1,001 of 1,001: ")
+}

@@ -63,6 +63,8 @@ pub table reading_text(reading: Reading) -> Str {
   :cured           => "it plays"
 }
 
+pub fn minutes_text(minutes: Int) -> Text { "{minutes.with_commas()} min" }
+
 pub fn fault_text(radio: Radio, fault: Fault) -> Text {
   state = if fault is :dead(_) { "dead" } else { "shorted" }
   "valve {letter(radio, fault.block())}, in the {block_title(fault.block())}, was {state}"

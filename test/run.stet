@@ -41,9 +41,9 @@ fn main() {
   // A far longer job than anyone would do.
   terminal.add("n3".bytes)
   for _ in 0..10 { terminal.add("mw".repeat(100).bytes) }
-  wait_for(terminal, edit screen, "Bench time 2000 min")
+  wait_for(terminal, edit screen, "Bench time 2,000 min")
   terminal.add("sy\r\x1b[F".bytes)
-  wait_for(terminal, edit screen, "999 wasted")
+  wait_for(terminal, edit screen, "999 wasted (1,998 min)")
   terminal.add("q".bytes)
 
   // Read to the end, since it can't end while the terminal's buffer is full.
