@@ -26,10 +26,12 @@ const topics: List<(Text, Text)> = [
   ("Replace", "A new valve cures the set if the old one was at fault."),
 ]
 
-// Returns whether a key has closed it.
-pub fn show() -> Bool {
+// Covers all of the screen's rows but the key line, so that no scraps show around it. Returns
+// whether a key has closed it.
+pub fn show(columns: Size, rows: Size) -> Bool {
   var is_closed = false
-  ui.dialog("help", "How to find the fault", width: :fixed(78), gap: 1, () => {
+  (width, height): (ui.Length, ui.Length) = (:fixed(columns), :fixed(rows - 1))
+  ui.dialog("help", "How to find the fault", width, height, gap: 1, () => {
     for (title, explanation) in topics {
       ui.row(() => {
         ui.label(title, style: bold, width: :fixed(11))

@@ -31,7 +31,7 @@ pub fn show(edit app: App) {
       quit_key()
     } else {
       if show_screen(edit app) is some(next) { app.screen = next }
-      if app.shows_help and help_view.show() { app.shows_help = false }
+      if app.shows_help and help_view.show(columns, rows) { app.shows_help = false }
     }
 
     ui.key_help()

@@ -64,3 +64,16 @@ test "any keys give a screen that isn't cut short" (choices: [u8; 40]) {
     expect not player.type_keys(keys[choice % keys.size]).contains("…")
   }
 }
+
+test "nothing sticks out around the help" {
+  (columns, rows) = each((80, 24), (81, 25), (120, 40))
+  var player = Player.new(none)
+  player.session.resize((columns, rows))
+  lines = player.type_keys(each("", "1ma", "3ma", "3masy\r\r") + "?").lines()
+  expect lines[0].starts_with("╭ How to find the fault") and lines[0].ends_with("─╮")
+  for line in lines[1..rows - 2] {
+    expect line.starts_with("│ ") and line.ends_with(" │") and line.count("│") == 2
+  }
+
+  expect lines[rows - 2] == "╰{"─".repeat(columns - 2)}╯" and lines[rows - 1] == "escape close"
+}
