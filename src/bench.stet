@@ -13,11 +13,14 @@ pub table Action | key: Char | question: Str {
 // What the next key is an answer to.
 pub type Prompt = next_action | target(Action) | give_up
 
+pub type Mode = ordinary | practice
+
 pub const give_up_key = 's'
 
 pub type Bench {
   pub readonly number: JobNumber,
   pub readonly model: Text,
+  pub readonly mode: Mode,
   pub readonly job: Job,
   pub readonly prompt: Prompt = :next_action,
   // The last key, if it was a wrong one.
@@ -27,6 +30,7 @@ pub type Bench {
   // No key can change the job for another, or take back a step.
   claim every method {
     @number == old @number
+      and @mode == old @mode
       and identical(@job.radio, old @job.radio)
       and @job.hidden_fault() == (old @job).hidden_fault()
       and (old @job.steps).is_prefix_of(@job.steps)
@@ -39,14 +43,18 @@ pub type Bench {
     old @prompt is :next_action or @prompt is :next_action or @prompt == old @prompt
   }
 
-pub fn Bench.new(number: JobNumber) -> Bench {
+pub fn Bench.new(number: JobNumber, is_practice: Bool = false) -> Bench {
+  claim result.mode == if is_practice { Mode.practice } else { Mode.ordinary }
   claim result.number == number and identical(result.job.radio, catalog.order(number).radio)
   claim result.job.hidden_fault() == catalog.order(number).fault
   claim result.job.steps.is_empty() and not result.job.is_over() and result.prompt is :next_action
 
   order = catalog.order(number)
-  Bench { number, model: order.model, job: Job.new(order.radio, order.fault) }
+  mode: Mode = if is_practice { :practice } else { :ordinary }
+  Bench { number, model: order.model, mode, job: Job.new(order.radio, order.fault) }
 }
+
+pub fn Bench.has_coach(self) -> Bool { @mode is not :ordinary and not @job.is_over() }
 
 pub fn action_for(key: Char) -> Action? {
   Action.all.first_where(action => action.key == key.lower_ascii())

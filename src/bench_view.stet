@@ -1,32 +1,55 @@
-// The screen on which a job is done. It doesn't list the suspects, since that's the apprentice's
-// work.
+// The screen on which a job is done. Except in practice, it doesn't list the suspects, since that's
+// the apprentice's work.
 import extra/term_ui as ui
 import extra/tui { Run, Style }
 import ./bench { Action, Bench, action_for, give_up_key }
+import ./coach
+import ./coach_view
 import ./diagram { reading_style }
 import ./job { Job, bench_minutes }
 import ./radio { minutes_for }
 import ./widgets { bold, dim, plain, styled }
 import ./words { block_named, fault_text, letter, minutes_text, reading_text, test_text }
 
+// The price list's height, borders included.
+const rows_with_signs = 8
+
 pub fn show(edit bench: Bench) {
   handle_keys(edit bench)
 
   job = bench.job
-  faulty = job.revealed_fault().map(fault => fault.block())
   widgets.header(bench, "Bench time {minutes_text(bench_minutes(job.steps))}")
-  widgets.centered(diagram.draw(job.radio, job.steps, block => if faulty == block {
-    :faulty
+  if bench.has_coach() {
+    progress = coach.progress(job.radio, job.steps)
+    widgets.centered(
+      diagram.draw(
+        job.radio,
+        job.steps,
+        block => coach_view.mark(progress.before, progress.after, block),
+      )
+    )
+    panels(bench)
+    coach_view.show(job.radio, progress)
   } else {
-    :plain
-  }))
+    faulty = job.revealed_fault().map(fault => fault.block())
+    widgets.centered(diagram.draw(job.radio, job.steps, block => if faulty == block {
+      :faulty
+    } else {
+      :plain
+    }))
 
-  ui.row(() => {
-    notebook(bench)
-    price_list()
-  })
+    panels(bench)
+  }
 
   ui.styled_text(prompt(bench), wraps: false)
+}
+
+// The price list gives way when the coach leaves too few rows for it.
+fn panels(bench: Bench) {
+  ui.with_size((_, rows) => ui.row(() => {
+    notebook(bench)
+    price_list(has_signs: rows >= rows_with_signs)
+  }))
 }
 
 fn handle_keys(edit bench: Bench) {
@@ -66,9 +89,14 @@ fn notebook(bench: Bench) {
     // `follows_end` alone would hide a new reading while the notebook is scrolled back.
     if ui.has_changed("steps", "{steps.size}") { ui.scroll_to("notebook", steps.size) }
 
-    ui.scroll_list("notebook", steps.size, follows_end: true, takes_focus: false, at => {
+    // The coach speaks of the newest reading, so that one doesn't scroll out of view.
+    count = if bench.has_coach() { steps.size - 1 } else { steps.size }
+    height: ui.Length = if bench.has_coach() { :at_most(count) } else { :fill }
+    ui.scroll_list("notebook", count, follows_end: true, takes_focus: false, height: height, at => {
       entry(bench.job, at)
     })
+
+    if bench.has_coach() { entry(bench.job, count) }
   })
 }
 
@@ -84,14 +112,16 @@ fn entry(job: Job, at: Size) {
   ])
 }
 
-fn price_list() {
+fn price_list(has_signs: Bool) {
   ui.panel("Bench time", width: :fixed(31), padding: (1, 0), () => {
     price("Measure a voltage", minutes_for(:measure(:rectifier)))
     price("Measure a signal", minutes_for(:measure(:stage(:output))))
     price("Inject a signal", minutes_for(:inject(:output)))
     price("Replace a valve", minutes_for(:replace(:rectifier)))
-    ui.label("✓ good  ~ weak  ✗ nothing", style: dim)
-    ui.label("↓ marks an injection", style: dim)
+    if has_signs {
+      ui.label("✓ good  ~ weak  ✗ nothing", style: dim)
+      ui.label("↓ marks an injection", style: dim)
+    }
   })
 }
 

@@ -46,6 +46,23 @@ pub spec fn is_certain(suspects: [Fault]) -> Bool {
   suspects.first() is some(first) and all_in(suspects, first.block())
 }
 
+// Whether `suspects` has every fault of the radio that agrees with these steps, and no other.
+pub spec fn fits_exactly(radio: Radio, suspects: [Fault], steps: [Step]) -> Bool {
+  every fault: Fault {
+    suspects.has(fault)
+      == (radio.faults().has(fault)
+        and every step in steps { radio.reading(fault, step.test) == step.reading })
+  }
+}
+
+// The radio's faults that agree with all of these steps.
+pub fn suspects_after(radio: Radio, steps: [Step]) -> List<Fault> {
+  claim fits_exactly(radio, result, steps)
+  claim result.all_distinct(fault => fault)
+
+  radio.faults().filter(fault => steps.all(step => radio.reading(fault, step.test) == step.reading))
+}
+
 // The suspects that would give this reading.
 pub fn narrowed(radio: Radio, suspects: [Fault], step: Step) -> List<Fault> {
   claim if suspects.all_distinct(fault => fault) { result.all_distinct(fault => fault) }

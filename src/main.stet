@@ -12,6 +12,7 @@ import ./view { App }
 // Practice finding the one fault in an invented valve radio.
 data Options {
   job: JobNumber?,  // Start on this job. The same number always gives the same radio and fault.
+  practice: Bool,   // Start with practice on, so that a coach helps at the bench.
 }
 
 Options is cli.Cli { job as "JOB" }
@@ -36,7 +37,7 @@ fn run_on_screen(edit app: App) -> ui.Ending {
 
 fn main() -> u8 {
   options = cli.read<Options>("dead-stage") catch e { return cli.report(e) }
-  var app = App.new(Random.below(Int.max_value()), options.job)
+  var app = App.new(Random.below(Int.max_value()), options.job, options.practice)
   ending = run_on_screen(edit app) catch e {
     return io.report(1, "dead-stage: can't use the terminal: {e}")
   }

@@ -35,3 +35,13 @@ test "it says so if there's no terminal" {
   Terminal.attached = false
   expect main() == 1 and Log.lines.any(line => line.contains("can't use the terminal"))
 }
+
+test "--practice starts with practice on, with or without a job number" {
+  run_as_written()
+
+  // The output may move the cursor in place of a space, so this looks for single words.
+  (line, shown) = each(("--practice", "on:"), ("--practice 30000", "30000:"))
+  Env.arguments = line.words().map(word => Text(word))
+  Stdin.after(2s, "q")
+  expect main() == 0 and Stdout.out.contains(shown) and Stdout.out.contains("Practice")
+}

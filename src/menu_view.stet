@@ -1,7 +1,7 @@
 // The opening screen, on which the apprentice picks a kind of set.
 import extra/term_ui as ui
 import ./catalog { Level }
-import ./widgets { bold, dim, plain, styled }
+import ./widgets { bold, dim, is_letter_pressed, plain, styled }
 
 const wireless = `
   ╭───────────────────────╮
@@ -13,7 +13,7 @@ const wireless = `
   `
 
 // Returns the level, when one is picked.
-pub fn show() -> Level? {
+pub fn show(edit is_practice: Bool) -> Level? {
   ui.spacer()
   for line in wireless.lines() { ui.label(line, style: dim, align: :center) }
   ui.label("")
@@ -24,14 +24,30 @@ pub fn show() -> Level? {
   var picked: Level? = none
   for level in Level.all {
     key = Char("123"[Int(level)])
-    ui.styled_text(
-      [styled("{key}  {level.title.pad_end(13)}", bold), plain(level.summary.pad_end(50))],
-      wraps: false,
-      align: :center,
-    )
+    choice(key, level.title, level.summary)
     if ui.is_pressed(:char(key), help: level.title) { picked = level }
   }
 
+  if is_letter_pressed('p', help: "practice") { is_practice = not is_practice }
+  ui.label("")
+  choice(
+    'p',
+    "practice",
+    if is_practice {
+      "Practice is on: a coach helps you at the bench"
+    } else {
+      "Practice is off: you work alone"
+    },
+  )
+
   ui.spacer()
   picked
+}
+
+fn choice(key: Char, title: Str, summary: Str) {
+  ui.styled_text(
+    [styled("{key}  {title.pad_end(13)}", bold), plain(summary.pad_end(50))],
+    wraps: false,
+    align: :center,
+  )
 }

@@ -1,7 +1,8 @@
 // Goes back over a job, and judges each step by what was known when it was taken.
 import ./deduction {
-  all_in, all_read_alike, best_probe, certain_block, is_certain, is_unbeaten, left_if, left_overall,
-  narrowed, tells_nothing, total_left, unbeaten_test_tells_something, valve_count, valves_left,
+  all_in, all_read_alike, best_probe, certain_block, fits_exactly, is_certain, is_unbeaten, left_if,
+  left_overall, narrowed, tells_nothing, total_left, unbeaten_test_tells_something, valve_count,
+  valves_left,
 }
 import ./job { Job, Step }
 import ./radio { Block, Fault, Radio, Test, minutes_for }
@@ -24,7 +25,7 @@ pub data Review {
   advice: Advice,
 }
 
-fn verdict(radio: Radio, suspects: [Fault], step: Step) -> Verdict {
+pub fn verdict(radio: Radio, suspects: [Fault], step: Step) -> Verdict {
   if step.reading is :cured {
     if certain_block(suspects) is none { :lucky_repair } else { :sure_repair }
   } else if all_read_alike(radio, suspects, step.test) {
@@ -80,15 +81,6 @@ spec fn is_sound(radio: Radio, suspects: [Fault], chosen: Test, given: Advice) -
       and chosen is :replace(_)
     :nothing_better => is_unbeaten(radio, suspects, chosen) and chosen is not :replace(_)
     :replace(_) => false
-  }
-}
-
-// Whether `suspects` has every fault of the radio that agrees with these steps, and no other.
-spec fn fits_exactly(radio: Radio, suspects: [Fault], steps: [Step]) -> Bool {
-  every fault: Fault {
-    suspects.has(fault)
-      == (radio.faults().has(fault)
-        and every step in steps { radio.reading(fault, step.test) == step.reading })
   }
 }
 

@@ -1,15 +1,15 @@
 // The screen that goes back over a finished job. It has a page for the start, one for each step,
 // and a summary.
 import extra/term_ui as ui
-import extra/tui { Run, Style }
 import ./bench { Bench }
+import ./coach_view { suspects_line, verdict_line }
 import ./deduction { outcomes, total_left }
 import ./diagram { Mark, reading_style }
 import ./job { bench_minutes }
 import ./radio { Block, Fault, Radio, Test, minutes_for }
 import ./replay { Review }
 import ./widgets { bold, dim, plain, styled }
-import ./words { fault_text, letter, minutes_text, reading_text, suspects_text, test_text }
+import ./words { fault_text, letter, minutes_text, reading_text, test_text }
 
 pub type Replay { bench: Bench, fault: Fault, reviews: Frozen<List<Review>>, page: Size = 0 }
 
@@ -59,23 +59,11 @@ fn Replay.mark(self, block: Block) -> Mark {
   }
 
   review = @reviews.value[@page - 1]
-  if review.after.any(fault => fault.block() == block) {
-    if review.step.reading is :cured { :faulty } else { :suspect }
-  } else if review.before.any(fault => fault.block() == block) {
-    :just_cleared
-  } else {
-    :cleared
-  }
+  mark = coach_view.mark(review.before, review.after, block)
+  if mark is :suspect and review.step.reading is :cured { :faulty } else { mark }
 }
 
 fn page(title: Str, children: fn()) { ui.panel(title, height: :fill, padding: (1, 0), children) }
-
-fn suspects_line(radio: Radio, suspects: [Fault], suffix: Str) {
-  ui.styled_text([
-    styled("{suspects.size.with_noun("suspect", "suspects")}{suffix}: ", Mark.suspect.style),
-    plain(suspects_text(radio, suspects)),
-  ])
-}
 
 fn start_page(radio: Radio) {
   page("Before your first test", () => {
@@ -101,26 +89,13 @@ fn step_page(state: Replay) {
   action = "{test_text(radio, review.step.test)}, {reading_text(review.step.reading)}"
   position = "{state.page.with_commas()} of {state.reviews.value.size.with_commas()}"
   page("Step {position}: {action}", () => {
-    ui.styled_text(verdict_line(review))
+    verdict_line(review.verdict, review.before, review.after)
     suspects_line(radio, review.after, " left")
     ui.row(gap: 2, () => {
       ui.column(width: :fill, () => forecast(radio, review.before, "Your choice", review.step.test))
       ui.column(width: :fill, () => advice(radio, review))
     })
   })
-}
-
-fn verdict_line(review: Review) -> List<Run> {
-  count = review.before.size
-  (word, color, reason): (Str, tui.Color, Text) = match review.verdict {
-    :useful => ("Useful", :green, "It cleared {count - review.after.size} of {count} suspects.")
-    :wasted if count == 1 => ("Wasted", :red, "The only suspect was bound to give that reading.")
-    :wasted => ("Wasted", :red, "All {count} suspects would have given the same reading.")
-    :lucky_repair => ("Lucky", :yellow, "It plays, but the fault could have been in another valve.")
-    :sure_repair => ("Repaired", :green, "Your tests had ruled out every other valve.")
-  }
-
-  [styled("{word}. ", Style { color, bold: true }), plain(reason)]
 }
 
 fn advice(radio: Radio, review: Review) {

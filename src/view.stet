@@ -11,16 +11,22 @@ import ./widgets { is_letter_pressed }
 
 type Screen = menu | bench(Bench) | replay(Replay)
 
-pub type App { rng: random.Rng, screen: Screen, shows_help: Bool = false }
+pub type App {
+  rng: random.Rng,
+  screen: Screen,
+  is_practice: Bool,  // The menu's setting, for the sets that are picked from now on.
+  shows_help: Bool = false,
+}
 
 const min_columns = 80
 const min_rows = 24
 
 // Starts on the given job, or else at the menu. The seed decides which jobs the menu gives.
-pub fn App.new(seed: Int, job: JobNumber?) -> App {
+pub fn App.new(seed: Int, job: JobNumber?, is_practice: Bool) -> App {
   App {
     rng: random.new(seed),
-    screen: if job is some(number) { :bench(Bench.new(number)) } else { :menu },
+    screen: if job is some(number) { :bench(Bench.new(number, is_practice)) } else { :menu },
+    is_practice,
   }
 }
 
@@ -42,7 +48,10 @@ pub fn show(edit app: App) {
 fn show_screen(edit app: App) -> Screen? {
   match edit app.screen {
     :menu => {
-      if menu_view.show() is some(level) { return :bench(Bench.new(level.any_job(edit app.rng))) }
+      if menu_view.show(edit app.is_practice) is some(level) {
+        return :bench(Bench.new(level.any_job(edit app.rng), app.is_practice))
+      }
+
       common_keys(edit app.shows_help)
     }
     :bench(bench) => {

@@ -77,3 +77,25 @@ test "nothing sticks out around the help" {
 
   expect lines[rows - 2] == "╰{"─".repeat(columns - 2)}╯" and lines[rows - 1] == "escape close"
 }
+
+test "p turns practice on and off for the sets that are picked from then on" {
+  var player = Player.new(none)
+  expect player.type_keys("").contains("Practice is off")
+  expect player.type_keys("p").contains("Practice is on")
+  header = Text(player.type_keys("3").lines()[0])
+  expect header.starts_with(" Practice · Job 3") and header.contains("console")
+  expect player.type_keys("syn").contains("Practice is on")
+
+  ordinary = player.type_keys("P1")
+  expect ordinary.starts_with(" Job 1") and not ordinary.contains("Practice")
+  expect player.type_keys("psyn").contains("Practice is off")
+}
+
+test "a number gives the same job in practice, and the menu is left with practice on" {
+  var player = Player.new(30_000, is_practice: true)
+  expect player.type_keys("").contains("Practice · Job 30000: Tansley Pilgrim console")
+  screen = player.type_keys("mcmdrd")
+  expect screen.contains("It plays! The fault: valve D") and screen.contains("Bench time 16 min")
+  expect player.type_keys("\r").contains("Practice · Job 30000")
+  expect player.type_keys("n").contains("Practice is on")
+}

@@ -16,8 +16,13 @@ pub fn is_letter_pressed(letter: Char, help: Str = "") -> Bool {
 }
 
 pub fn header(bench: Bench, status: Str) {
+  kind = match bench.mode {
+    :ordinary => ""
+    :practice => "Practice · "
+  }
+
   ui.row(padding: (1, 0), style: Style { reverse: true }, () => {
-    ui.label("Job {bench.number}: {bench.model} {level_of(bench.number).title}")
+    ui.label("{kind}Job {bench.number}: {bench.model} {level_of(bench.number).title}")
     ui.spacer()
     ui.label(status, style: bold)
   })
