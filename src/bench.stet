@@ -15,7 +15,11 @@ pub type Prompt = next_action | target(Action) | give_up
 
 pub type Mode = ordinary | practice
 
+// What the coach was last asked for.
+pub type Request = hint
+
 pub const give_up_key = 's'
+pub const hint_key = 'h'
 
 pub type Bench {
   pub readonly number: JobNumber,
@@ -25,7 +29,9 @@ pub type Bench {
   pub readonly prompt: Prompt = :next_action,
   // The last key, if it was a wrong one.
   pub readonly mistyped: Char? = none,
+  pub readonly request: Request? = none,
 }
+  claim if @mode is :ordinary { @request is none }
   claim if @job.is_over() { @prompt is :next_action }
   // No key can change the job for another, or take back a step.
   claim every method {
@@ -58,6 +64,19 @@ pub fn Bench.has_coach(self) -> Bool { @mode is not :ordinary and not @job.is_ov
 
 pub fn action_for(key: Char) -> Action? {
   Action.all.first_where(action => action.key == key.lower_ascii())
+}
+
+// Whether this key counts as an action's, for the rule on slips.
+spec fn Bench.is_action_key(self, key: Char) -> Bool {
+  key is 'm' | 'M' | 'i' | 'I' | 'r' | 'R' or (@mode is not :ordinary and key is 'h' | 'H')
+}
+
+// For an action's key, the prompt that it leads to. A hint needs no letter, so it opens no
+// question.
+pub fn Bench.prompt_for(self, key: Char) -> Prompt? {
+  if action_for(key) is some(action) { return Prompt.target(action) }
+  if @mode is :ordinary { return none }
+  if key.lower_ascii() == hint_key { Prompt.next_action } else { none }
 }
 
 // A signal can't be injected into a power supply.
@@ -124,7 +143,7 @@ pub fn Bench.press(edit self, key: Char) {
 
   // Another action's key closes the question, and any other wrong key leaves it open.
   claim if old @prompt is :target(asked) and (old self).test_for(key) is none {
-    if key is 'm' | 'M' | 'i' | 'I' | 'r' | 'R' and key.lower_ascii() != asked.key {
+    if @is_action_key(key) and key.lower_ascii() != asked.key {
       @prompt is :next_action and @mistyped == key
     } else {
       @prompt == old @prompt
@@ -136,6 +155,18 @@ pub fn Bench.press(edit self, key: Char) {
   claim if key is 'm' | 'M' | 'i' | 'I' | 'r' | 'R' { @job.steps == old @job.steps }
   claim if @mistyped is not none { identical(@job, old @job) }
 
+  // Asking the coach never changes the job.
+  claim if key is 'h' | 'H' { identical(@job, old @job) }
+
+  // A hint stays up until the next step.
+  claim if @job.steps != old @job.steps {
+    @request is none
+  } else if (old self).has_coach() and old @prompt is :next_action and key is 'h' | 'H' {
+    @request == :hint
+  } else {
+    @request == old @request
+  }
+
   if @job.is_over() { return }
 
   @mistyped = none
@@ -143,16 +174,18 @@ pub fn Bench.press(edit self, key: Char) {
   if @test_for(key) is some(test) {
     @job.perform(test)
     @prompt = :next_action
+    @request = none
   } else if @prompt is :give_up {
     if lower == 'y' { @job.give_up() }
     @prompt = :next_action
-  } else if action_for(key) is some(action) {
-    if @prompt is :target(asked) and asked != action {
+  } else if @prompt_for(key) is some(wanted) {
+    if @prompt is not :next_action and @prompt != wanted {
       // Nobody can tell a slip from a change of mind, so neither action is taken.
       @prompt = :next_action
       @mistyped = key
     } else {
-      @prompt = :target(action)
+      @prompt = wanted
+      if lower == hint_key { @request = :hint }
     }
   } else if @prompt is :next_action and lower == give_up_key {
     @prompt = :give_up
@@ -165,7 +198,8 @@ pub fn Bench.press(edit self, key: Char) {
 // Nothing calls this. It's a function because a claim can't press keys by itself.
 pub fn slip_is_free(take bench: Bench, meant: Action, slip: Char, letter: Char) -> Bool {
   require bench.prompt == :target(meant)
-  require slip is 'm' | 'M' | 'i' | 'I' | 'r' | 'R', slip.lower_ascii() != meant.key
+  require slip is 'm' | 'M' | 'i' | 'I' | 'r' | 'R' or (bench.has_coach() and slip is 'h' | 'H')
+  require slip.lower_ascii() != meant.key
   claim result
 
   steps = bench.job.steps
@@ -180,6 +214,10 @@ pub fn Bench.cancel(edit self) {
   // No question stays open, so the next letter can't be charged or give up the job.
   claim @prompt is :next_action
 
+  // The coach's words go only if there was no question to cancel.
+  claim @request == if old @prompt is :next_action { none } else { old @request }
+
+  if @prompt is :next_action { @request = none }
   @prompt = :next_action
   @mistyped = none
 }

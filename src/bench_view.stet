@@ -2,7 +2,7 @@
 // the apprentice's work.
 import extra/term_ui as ui
 import extra/tui { Run, Style }
-import ./bench { Action, Bench, action_for, give_up_key }
+import ./bench { Action, Bench, give_up_key, hint_key }
 import ./coach
 import ./coach_view
 import ./diagram { reading_style }
@@ -12,6 +12,7 @@ import ./widgets { bold, dim, plain, styled }
 import ./words { block_named, fault_text, letter, minutes_text, reading_text, test_text }
 
 // The price list's height, borders included.
+const rows_for_prices = 6
 const rows_with_signs = 8
 
 pub fn show(edit bench: Bench) {
@@ -29,7 +30,7 @@ pub fn show(edit bench: Bench) {
       )
     )
     panels(bench)
-    coach_view.show(job.radio, progress)
+    coach_view.show(job.radio, progress, bench.request)
   } else {
     faulty = job.revealed_fault().map(fault => fault.block())
     widgets.centered(diagram.draw(job.radio, job.steps, block => if faulty == block {
@@ -47,8 +48,8 @@ pub fn show(edit bench: Bench) {
 // The price list gives way when the coach leaves too few rows for it.
 fn panels(bench: Bench) {
   ui.with_size((_, rows) => ui.row(() => {
-    notebook(bench)
-    price_list(has_signs: rows >= rows_with_signs)
+    notebook(bench, is_brief: rows < rows_for_prices)
+    if rows >= rows_for_prices { price_list(has_signs: rows >= rows_with_signs) }
   }))
 }
 
@@ -58,6 +59,11 @@ fn handle_keys(edit bench: Bench) {
   if bench.prompt is :next_action {
     for action in Action.all {
       if ui.is_pressed(:char(action.key), help: action.name) { bench.press(action.key) }
+    }
+
+    if bench.has_coach() {
+      if ui.is_pressed(:char(hint_key), help: "hint") { bench.press(hint_key) }
+      if ui.is_pressed(:escape) { bench.cancel() }
     }
 
     if ui.is_pressed(:char(give_up_key), help: "give up") { bench.press(give_up_key) }
@@ -75,14 +81,17 @@ pub fn handle_typing(edit bench: Bench) {
   })
 }
 
-fn notebook(bench: Bench) {
+fn notebook(bench: Bench, is_brief: Bool) {
   steps = bench.job.steps
   ui.panel("Notebook", width: :fill, height: :fill, padding: (1, 0), () => {
     if steps.is_empty() {
-      ui.text(
-        "The customer says that it's gone silent. One valve is at fault. Find it and"
-          + " replace it, in as little bench time as you can."
-      )
+      task = if is_brief {
+        ""
+      } else {
+        " Find it and replace it, in as little bench time as you can."
+      }
+
+      ui.text("The customer says that it's gone silent. One valve is at fault.{task}")
       return
     }
 
@@ -153,7 +162,10 @@ fn prompt(bench: Bench) -> List<Run> {
 
 fn complaint(bench: Bench) -> Text {
   key = bench.mistyped else return ""
-  if action_for(key) is not none { return "That was another action's key, so nothing was done." }
+  if bench.prompt_for(key) is not none {
+    return "That was another action's key, so nothing was done."
+  }
+
   if bench.prompt is :next_action { return "Press m, i or r first, and then a letter." }
 
   if block_named(bench.job.radio, key) is none {

@@ -1,23 +1,40 @@
 // What can be worked out from the readings, as both the coach and the replay show it.
 import extra/term_ui as ui
 import extra/tui { Style }
+import ./bench { Request }
 import ./coach { Progress }
-import ./diagram { Mark }
-import ./radio { Block, Fault, Radio }
+import ./deduction { outcomes, total_left }
+import ./diagram { Mark, reading_style }
+import ./radio { Block, Fault, Radio, Test, minutes_for }
 import ./replay { Verdict }
-import ./widgets { dim, plain, styled }
-import ./words { suspects_text }
+import ./widgets { bold, dim, plain, styled }
+import ./words { reading_text, suspects_text, test_text }
 
 // The coach's lines on the bench.
-pub fn show(radio: Radio, progress: Progress) {
+pub fn show(radio: Radio, progress: Progress, request: Request?) {
   ui.column(padding: (1, 0), () => {
     if progress.verdict is some(verdict) {
       verdict_line(verdict, progress.before, progress.after)
       suspects_line(radio, progress.after, " left")
     } else {
-      ui.label("The coach knows only your readings.", style: dim)
+      ui.label("The coach knows only your readings. Press h for a hint.", style: dim)
       suspects_line(radio, progress.after, "")
     }
+
+    if request is some(:hint) { hint(radio, progress.after) }
+  })
+}
+
+// The bars go beside the words, since the bench has only three rows to spare.
+fn hint(radio: Radio, suspects: [Fault]) {
+  test = replay.best_step(radio, suspects)
+  ui.row(height: :fixed(3), gap: 2, () => {
+    ui.column(width: :fill, () => {
+      ui.label("Hint: {test_text(radio, test)}", style: bold)
+      leaves_line(radio, suspects, test)
+    })
+
+    ui.column(width: :fill, () => bars(radio, suspects, test))
   })
 }
 
@@ -50,4 +67,20 @@ pub fn verdict_line(verdict: Verdict, before: [Fault], after: [Fault]) {
   }
 
   ui.styled_text([styled("{word}. ", Style { color, bold: true }), plain(reason)])
+}
+
+// Charts the valves that each of a test's readings would leave, with a square for each.
+pub fn bars(radio: Radio, suspects: [Fault], test: Test) {
+  for outcome in outcomes(radio, suspects, test).entry_list().sorted_by(each => -each.value) {
+    ui.styled_text([
+      plain(reading_text(outcome.key).pad_end(13)),
+      styled("■".repeat(outcome.value), reading_style(outcome.key)),
+      plain(" {outcome.value}"),
+    ])
+  }
+}
+
+pub fn leaves_line(radio: Radio, suspects: [Fault], test: Test) {
+  average = F64(total_left(radio, suspects, test)) / F64(suspects.size)
+  ui.label("Leaves {average.to_fixed(1)} valves on average, {minutes_for(test)} min", style: dim)
 }

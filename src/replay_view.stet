@@ -3,12 +3,11 @@
 import extra/term_ui as ui
 import ./bench { Bench }
 import ./coach_view { suspects_line, verdict_line }
-import ./deduction { outcomes, total_left }
-import ./diagram { Mark, reading_style }
+import ./diagram { Mark }
 import ./job { bench_minutes }
-import ./radio { Block, Fault, Radio, Test, minutes_for }
+import ./radio { Block, Fault, Radio, Test }
 import ./replay { Review }
-import ./widgets { bold, dim, plain, styled }
+import ./widgets { bold, styled }
 import ./words { fault_text, letter, minutes_text, reading_text, test_text }
 
 pub type Replay { bench: Bench, fault: Fault, reviews: Frozen<List<Review>>, page: Size = 0 }
@@ -115,19 +114,10 @@ fn advice(radio: Radio, review: Review) {
   }
 }
 
-// Charts the valves that each of a test's readings would leave, with a square for each.
 fn forecast(radio: Radio, suspects: [Fault], title: Str, test: Test) {
   ui.label("{title}: {test_text(radio, test)}", style: bold)
-  for outcome in outcomes(radio, suspects, test).entry_list().sorted_by(each => -each.value) {
-    ui.styled_text([
-      plain(reading_text(outcome.key).pad_end(13)),
-      styled("■".repeat(outcome.value), reading_style(outcome.key)),
-      plain(" {outcome.value}"),
-    ])
-  }
-
-  average = F64(total_left(radio, suspects, test)) / F64(suspects.size)
-  ui.label("Leaves {average.to_fixed(1)} valves on average, {minutes_for(test)} min", style: dim)
+  coach_view.bars(radio, suspects, test)
+  coach_view.leaves_line(radio, suspects, test)
 }
 
 fn summary_page(state: Replay) {
