@@ -11,15 +11,16 @@ pub table Action | key: Char | question: Str {
 }
 
 // What the next key is an answer to.
-pub type Prompt = next_action | target(Action) | give_up
+pub type Prompt = next_action | target(Action) | valve | give_up
 
 pub type Mode = ordinary | practice
 
 // What the coach was last asked for.
-pub type Request = hint
+pub type Request = hint | about(Block)
 
 pub const give_up_key = 's'
 pub const hint_key = 'h'
+pub const valve_key = 'v'
 
 pub type Bench {
   pub readonly number: JobNumber,
@@ -31,7 +32,7 @@ pub type Bench {
   pub readonly mistyped: Char? = none,
   pub readonly request: Request? = none,
 }
-  claim if @mode is :ordinary { @request is none }
+  claim if @mode is :ordinary { @request is none and @prompt is not :valve }
   claim if @job.is_over() { @prompt is :next_action }
   // No key can change the job for another, or take back a step.
   claim every method {
@@ -68,7 +69,8 @@ pub fn action_for(key: Char) -> Action? {
 
 // Whether this key counts as an action's, for the rule on slips.
 spec fn Bench.is_action_key(self, key: Char) -> Bool {
-  key is 'm' | 'M' | 'i' | 'I' | 'r' | 'R' or (@mode is not :ordinary and key is 'h' | 'H')
+  key is 'm' | 'M' | 'i' | 'I' | 'r' | 'R'
+    or (@mode is not :ordinary and key is 'h' | 'H' | 'v' | 'V')
 }
 
 // For an action's key, the prompt that it leads to. A hint needs no letter, so it opens no
@@ -76,7 +78,8 @@ spec fn Bench.is_action_key(self, key: Char) -> Bool {
 pub fn Bench.prompt_for(self, key: Char) -> Prompt? {
   if action_for(key) is some(action) { return Prompt.target(action) }
   if @mode is :ordinary { return none }
-  if key.lower_ascii() == hint_key { Prompt.next_action } else { none }
+  if key.lower_ascii() == hint_key { return Prompt.next_action }
+  if key.lower_ascii() == valve_key { Prompt.valve } else { none }
 }
 
 // A signal can't be injected into a power supply.
@@ -156,13 +159,26 @@ pub fn Bench.press(edit self, key: Char) {
   claim if @mistyped is not none { identical(@job, old @job) }
 
   // Asking the coach never changes the job.
-  claim if key is 'h' | 'H' { identical(@job, old @job) }
+  claim if key is 'h' | 'H' | 'v' | 'V' or old @prompt is :valve { identical(@job, old @job) }
 
-  // A hint stays up until the next step.
+  // The question about a valve opens and closes as an action's does.
+  claim if old @prompt is :next_action {
+    (@prompt is :valve) == ((old self).has_coach() and key is 'v' | 'V')
+  }
+
+  claim if old @prompt is :valve {
+    (@prompt is :next_action)
+      == (block_named(@job.radio, key) is not none
+        or key is 'm' | 'M' | 'i' | 'I' | 'r' | 'R' | 'h' | 'H')
+  }
+
+  // A hint or an answer stays up until the next step, or another hint or answer.
   claim if @job.steps != old @job.steps {
     @request is none
   } else if (old self).has_coach() and old @prompt is :next_action and key is 'h' | 'H' {
     @request == :hint
+  } else if old @prompt is :valve and block_named(@job.radio, key) is some(block) {
+    @request == :about(block)
   } else {
     @request == old @request
   }
@@ -177,6 +193,9 @@ pub fn Bench.press(edit self, key: Char) {
     @request = none
   } else if @prompt is :give_up {
     if lower == 'y' { @job.give_up() }
+    @prompt = :next_action
+  } else if @prompt is :valve and block_named(@job.radio, key) is some(block) {
+    @request = :about(block)
     @prompt = :next_action
   } else if @prompt_for(key) is some(wanted) {
     if @prompt is not :next_action and @prompt != wanted {
@@ -198,7 +217,8 @@ pub fn Bench.press(edit self, key: Char) {
 // Nothing calls this. It's a function because a claim can't press keys by itself.
 pub fn slip_is_free(take bench: Bench, meant: Action, slip: Char, letter: Char) -> Bool {
   require bench.prompt == :target(meant)
-  require slip is 'm' | 'M' | 'i' | 'I' | 'r' | 'R' or (bench.has_coach() and slip is 'h' | 'H')
+  require slip is 'm' | 'M' | 'i' | 'I' | 'r' | 'R'
+    or (bench.has_coach() and slip is 'h' | 'H' | 'v' | 'V')
   require slip.lower_ascii() != meant.key
   claim result
 

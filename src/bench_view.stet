@@ -2,14 +2,14 @@
 // the apprentice's work.
 import extra/term_ui as ui
 import extra/tui { Run, Style }
-import ./bench { Action, Bench, give_up_key, hint_key }
+import ./bench { Action, Bench, give_up_key, hint_key, valve_key }
 import ./coach
 import ./coach_view
 import ./diagram { reading_style }
 import ./job { Job, bench_minutes }
 import ./radio { minutes_for }
 import ./widgets { bold, dim, plain, styled }
-import ./words { block_named, fault_text, letter, minutes_text, reading_text, test_text }
+import ./words { block_named, fault_text, letters, minutes_text, reading_text, test_text }
 
 // The price list's height, borders included.
 const rows_for_prices = 6
@@ -30,7 +30,7 @@ pub fn show(edit bench: Bench) {
       )
     )
     panels(bench)
-    coach_view.show(job.radio, progress, bench.request)
+    coach_view.show(job.radio, job.steps, progress, bench.request)
   } else {
     faulty = job.revealed_fault().map(fault => fault.block())
     widgets.centered(diagram.draw(job.radio, job.steps, block => if faulty == block {
@@ -48,7 +48,7 @@ pub fn show(edit bench: Bench) {
 // The price list gives way when the coach leaves too few rows for it.
 fn panels(bench: Bench) {
   ui.with_size((_, rows) => ui.row(() => {
-    notebook(bench, is_brief: rows < rows_for_prices)
+    notebook(bench, rows)
     if rows >= rows_for_prices { price_list(has_signs: rows >= rows_with_signs) }
   }))
 }
@@ -63,6 +63,7 @@ fn handle_keys(edit bench: Bench) {
 
     if bench.has_coach() {
       if ui.is_pressed(:char(hint_key), help: "hint") { bench.press(hint_key) }
+      if ui.is_pressed(:char(valve_key), help: "valve") { bench.press(valve_key) }
       if ui.is_pressed(:escape) { bench.cancel() }
     }
 
@@ -81,31 +82,37 @@ pub fn handle_typing(edit bench: Bench) {
   })
 }
 
-fn notebook(bench: Bench, is_brief: Bool) {
+// `rows` is its height, borders included.
+fn notebook(bench: Bench, rows: Size) {
   steps = bench.job.steps
   ui.panel("Notebook", width: :fill, height: :fill, padding: (1, 0), () => {
     if steps.is_empty() {
-      task = if is_brief {
-        ""
-      } else {
-        " Find it and replace it, in as little bench time as you can."
-      }
-
-      ui.text("The customer says that it's gone silent. One valve is at fault.{task}")
+      task = " Find it and replace it, in as little bench time as you can."
+      ui.text(
+        "The customer says that it's gone silent. One valve is at fault."
+          + if rows >= rows_for_prices { task } else { "" }
+      )
       return
     }
 
     // `follows_end` alone would hide a new reading while the notebook is scrolled back.
     if ui.has_changed("steps", "{steps.size}") { ui.scroll_to("notebook", steps.size) }
 
-    // The coach speaks of the newest reading, so that one doesn't scroll out of view.
-    count = if bench.has_coach() { steps.size - 1 } else { steps.size }
-    height: ui.Length = if bench.has_coach() { :at_most(count) } else { :fill }
-    ui.scroll_list("notebook", count, follows_end: true, takes_focus: false, height: height, at => {
-      entry(bench.job, at)
-    })
+    if bench.has_coach() {
+      // The coach speaks of the newest reading, so only the earlier ones scroll.
+      earlier = steps.size - 1
+      room = min(earlier, rows - 3)
+      if room > 0 { entries(bench.job, earlier, :fixed(room)) }
+      entry(bench.job, earlier)
+    } else {
+      entries(bench.job, steps.size, :fill)
+    }
+  })
+}
 
-    if bench.has_coach() { entry(bench.job, count) }
+fn entries(job: Job, count: Size, height: ui.Length) {
+  ui.scroll_list("notebook", count, follows_end: true, takes_focus: false, height: height, at => {
+    entry(job, at)
   })
 }
 
@@ -153,8 +160,9 @@ fn prompt(bench: Bench) -> List<Run> {
     :give_up => "Give up, and see the fault? (y or n)"
     :target(action) => {
       targets = radio.blocks().filter(block => action.on(block) is not none)
-      "{action.question} ({targets.map(block => "{letter(radio, block)}").join(" ")})"
+      "{action.question} ({letters(radio, targets)})"
     }
+    :valve => coach_view.valve_question(radio)
   }
 
   [styled("{question} ", bold), styled(complaint(bench), Style { color: :yellow })]

@@ -99,3 +99,15 @@ test "jobs with the same radio look the same, whatever their faults" {
 
   expect seen.size < 20
 }
+
+test "the keys for practice are just wrong keys in an ordinary job" {
+  for key in "hvptHVPT".chars {
+    expect screen_after("{key}") == screen_after("k")
+    expect screen_after("m{key}").contains("This set has no '{key}'.")
+  }
+
+  screen = screen_after("mvc")
+  expect screen.contains("1  measure at C     clear signal  3 min")
+  expect screen.contains("Bench time 3 min") and not screen.contains("suspect")
+  expect screen.lines()[23] == "m measure  i inject  r replace  s give up  ? help  q quit"
+}

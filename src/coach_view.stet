@@ -5,23 +5,36 @@ import ./bench { Request }
 import ./coach { Progress }
 import ./deduction { outcomes, total_left }
 import ./diagram { Mark, reading_style }
+import ./job { Step }
 import ./radio { Block, Fault, Radio, Test, minutes_for }
 import ./replay { Verdict }
 import ./widgets { bold, dim, plain, styled }
-import ./words { reading_text, suspects_text, test_text }
+import ./words { letter, letters, reading_text, suspects_text, test_text }
+
+// The columns of an answer.
+const fault_width = 12
+const step_width = 32
+const reading_width = 18
 
 // The coach's lines on the bench.
-pub fn show(radio: Radio, progress: Progress, request: Request?) {
+pub fn show(radio: Radio, steps: [Step], progress: Progress, request: Request?) {
   ui.column(padding: (1, 0), () => {
     if progress.verdict is some(verdict) {
       verdict_line(verdict, progress.before, progress.after)
       suspects_line(radio, progress.after, " left")
     } else {
-      ui.label("The coach knows only your readings. Press h for a hint.", style: dim)
+      ui.label(
+        "The coach knows only your readings. Press h for a hint, or v about a valve.",
+        style: dim,
+      )
       suspects_line(radio, progress.after, "")
     }
 
-    if request is some(:hint) { hint(radio, progress.after) }
+    match request {
+      some(:hint) => hint(radio, progress.after)
+      some(:about(block)) => answer(radio, steps, block)
+      none => {}
+    }
   })
 }
 
@@ -36,6 +49,38 @@ fn hint(radio: Radio, suspects: [Fault]) {
 
     ui.column(width: :fill, () => bars(radio, suspects, test))
   })
+}
+
+pub fn valve_question(radio: Radio) -> Text {
+  "Ask about which valve? ({letters(radio, radio.blocks())})"
+}
+
+// A table with a row for each fault that the valve can have.
+pub fn answer(radio: Radio, steps: [Step], block: Block) {
+  findings = coach.findings(radio, steps, block)
+  headings = if findings.any(each => each.evidence is not none) {
+    "Ruled out by".pad_end(step_width) + "Would have read".pad_end(reading_width) + "You got"
+  } else {
+    ""
+  }
+
+  ui.label("Valve {letter(radio, block)}".pad_end(fault_width) + headings, style: bold)
+  for each in findings {
+    fault = suspects_text(radio, [each.fault])
+    if each.evidence is some(evidence) {
+      step = "step {(evidence.at + 1).with_commas()}, {test_text(radio, evidence.step.test)}"
+      ui.styled_text([
+        plain(fault.pad_end(fault_width) + step.pad_end(step_width)),
+        styled(
+          reading_text(evidence.would_read).pad_end(reading_width),
+          reading_style(evidence.would_read),
+        ),
+        styled(reading_text(evidence.step.reading), reading_style(evidence.step.reading)),
+      ])
+    } else {
+      ui.label("{fault} is still a suspect", style: Mark.suspect.style)
+    }
+  }
 }
 
 // How a valve is marked after a step that narrowed the suspects from `before` to `after`.

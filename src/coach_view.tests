@@ -39,8 +39,11 @@ test "the coach leaves when the job is over" {
 }
 
 test "the newest reading stays in view while the notebook is scrolled back" {
-  screen = practice_after("ma".repeat(5) + "ia\x1b[5~\x1b[5~")
-  expect screen.contains(" 1  measure at A") and screen.contains(" 6  inject at A      no sound")
+  keys = "ma".repeat(5) + "ia\x1b[5~\x1b[5~"
+  expect practice_after(keys).contains(" 1  measure at A")
+  screen =
+    practice_after(keys + each("", "h", "va", "vw", "h\x1b"), job: each(10_000, 20_000, 30_000))
+  expect screen.contains(" 6  inject at A      no sound") and not screen.contains("…")
 }
 
 // What's between a console's diagram and the prompt, with each row's end trimmed.
@@ -55,7 +58,7 @@ test "a hint is the old hand's next step, with its chart, and costs nothing" {
     ╭ Notebook ────────────────────────────────────────────────────────────────────╮
     │ The customer says that it's gone silent. One valve is at fault.              │
     ╰──────────────────────────────────────────────────────────────────────────────╯
-     The coach knows only your readings. Press h for a hint.
+     The coach knows only your readings. Press h for a hint, or v about a valve.
      18 suspects: A B C D E F G W X Y Z dead, or A B C D E F G shorted
      Hint: measure at B                      clear signal ■■■■■■ 6
      Leaves 5.2 valves on average, 3 min     no signal    ■■■■■ 5
@@ -103,4 +106,65 @@ test "in practice, h closes a question as another action's key does" {
   expect practice_after("{action}h").contains("What next? That was another action's key")
   screen = practice_after("{action}He")
   expect screen.contains("Bench time 0 min") and not screen.contains("Hint")
+}
+
+test "an answer names the earliest step that ruled out each of the valve's faults" {
+  var player = Player.new(30_000, is_practice: true)
+  expect player.type_keys("mbmdmgv").contains("Ask about which valve? (A B C D E F G W X Y Z)")
+  expect below_diagram(player.type_keys("d")) == """
+    ╭ Notebook ────────────────────────────────────────────────────────────────────╮
+    │  3  measure at G     no signal     3 min                                     │
+    ╰──────────────────────────────────────────────────────────────────────────────╯
+     Wasted. All 4 suspects would have given the same reading.
+     4 suspects left: C D X dead, or C shorted
+     Valve D     Ruled out by                    Would have read   You got
+     D dead is still a suspect
+     D shorted   step 1, measure at B            faint signal      clear signal
+    """
+
+  expect below_diagram(player.type_keys("VF")).lines()[5..].join("\n") == """
+     Valve F     Ruled out by                    Would have read   You got
+     F dead      step 2, measure at D            clear signal      no signal
+     F shorted   step 2, measure at D            faint signal      no signal
+    """
+
+  screen = player.type_keys("vw")
+  expect screen.contains(
+    "W dead      step 1, measure at B            no signal         clear signal"
+  )
+  expect not screen.contains("W shorted") and screen.contains("Bench time 9 min")
+}
+
+test "a swap can rule a fault out, and only a console's valves are spoken of as shorted" {
+  screen = practice_after("mbrcidmyvc", job: 10_000)
+  expect screen.contains(
+    "C dead      step 2, replace valve C         it plays          still silent"
+  )
+  expect not screen.contains("shorted")
+}
+
+test "a slip between v and another action's key gives no answer, and costs nothing" {
+  keys = each("mv", "vr", "mh", "vh", "IV", "vM")
+  expect practice_after(keys, job: 10_000).contains("What next? That was another action's key")
+  expect practice_after("{keys}e", job: 10_000) == practice_after("e", job: 10_000)
+}
+
+test "the question about a valve stays open after a wrong key, until it's canceled" {
+  var player = Player.new(10_000, is_practice: true)
+  start = player.type_keys("")
+  expect player.type_keys("vz").contains("which valve? (A B C D E W X Y) This set has no 'z'.")
+  expect player.type_keys("vsq?").contains("which valve?") and not player.session.has_quit()
+  expect player.type_keys(each("\x1b", "\x7f")) == start
+}
+
+test "an answer stays up as a hint does, and each takes the other's place" {
+  for keys in ["v", "v\x1b", "vk", "vm", "mh", "m\x1b"] {
+    expect practice_after("vd{keys}").contains("D dead is still a suspect")
+  }
+
+  for keys in ["h", "ve", "mb", "\x1b"] {
+    expect not practice_after("vd{keys}").contains("Valve D")
+  }
+
+  expect practice_after("hv").contains("Hint") and not practice_after("hvd").contains("Hint")
 }

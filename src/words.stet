@@ -27,6 +27,10 @@ pub fn letter(radio: Radio, block: Block) -> Char {
   }
 }
 
+pub fn letters(radio: Radio, blocks: [Block]) -> Text {
+  blocks.map(block => "{letter(radio, block)}").join(" ")
+}
+
 pub fn block_named(radio: Radio, key: Char) -> Block? {
   claim every block: Block { (result == block) == is_key_for(radio, key, block) }
 
@@ -74,8 +78,8 @@ pub fn fault_text(radio: Radio, fault: Fault) -> Text {
 pub fn suspects_text(radio: Radio, suspects: [Fault]) -> Text {
   var dead = "", shorted = ""
   for fault in suspects {
-    edit letters = if fault is :dead(_) { dead } else { shorted }
-    letters.add("{letter(radio, fault.block())} ")
+    edit kind = if fault is :dead(_) { dead } else { shorted }
+    kind.add("{letter(radio, fault.block())} ")
   }
 
   var kinds = List<Text>()
