@@ -11,7 +11,7 @@ import ./radio { minutes_for }
 import ./widgets { bold, dim, plain, styled }
 import ./words { block_named, fault_text, letters, minutes_text, reading_text, test_text }
 
-// The price list's height, borders included.
+// The price list's height, borders included, without and with its key to the diagram's signs.
 const rows_for_prices = 6
 const rows_with_signs = 8
 
@@ -68,19 +68,13 @@ fn handle_keys(edit bench: Bench) {
     }
 
     if ui.is_pressed(:char(give_up_key), help: "give up") { bench.press(give_up_key) }
-  } else if ui.is_pressed(:escape, help: "cancel") or ui.is_pressed(:backspace) {
+  } else if widgets.is_cancel_pressed() {
     bench.cancel()
   }
 }
 
 // Takes any other character, so call this after every other shortcut.
-pub fn handle_typing(edit bench: Bench) {
-  ui.on_event(event => {
-    :key(:char(key), :plain) = event else return false
-    bench.press(key)
-    true
-  })
-}
+pub fn handle_typing(edit bench: Bench) { widgets.on_typed(key => bench.press(key)) }
 
 // `rows` is its height, borders included.
 fn notebook(bench: Bench, rows: Size) {
@@ -165,7 +159,7 @@ fn prompt(bench: Bench) -> List<Run> {
     :valve => coach_view.valve_question(radio)
   }
 
-  [styled("{question} ", bold), styled(complaint(bench), Style { color: :yellow })]
+  widgets.question_runs(question, complaint(bench))
 }
 
 fn complaint(bench: Bench) -> Text {
@@ -177,7 +171,7 @@ fn complaint(bench: Bench) -> Text {
   if bench.prompt is :next_action { return "Press m, i or r first, and then a letter." }
 
   if block_named(bench.job.radio, key) is none {
-    "This set has no '{key}'."
+    words.no_such_block_text(key)
   } else {
     "Not into a power supply."
   }

@@ -1,16 +1,25 @@
 // The screen that goes back over a finished job. It has a page for the start, one for each step,
 // and a summary.
 import extra/term_ui as ui
-import ./bench { Bench }
+import ./bench { Bench, valve_key }
 import ./coach_view { suspects_line, verdict_line }
 import ./diagram { Mark }
-import ./job { bench_minutes }
+import ./job { Step, bench_minutes }
 import ./radio { Block, Fault, Radio, Test }
 import ./replay { Review }
-import ./widgets { bold, styled }
-import ./words { fault_text, letter, minutes_text, reading_text, test_text }
+import ./widgets { bold, is_letter_pressed, styled }
+import ./words { block_named, fault_text, letter, minutes_text, reading_text, test_text }
 
-pub type Replay { bench: Bench, fault: Fault, reviews: Frozen<List<Review>>, page: Size = 0 }
+pub type Replay {
+  bench: Bench,
+  fault: Fault,
+  reviews: Frozen<List<Review>>,
+  page: Size = 0,
+  // Whether the question about a valve is open, and its last key if that was a wrong one.
+  pub readonly is_asking: Bool = false,
+  mistyped: Char? = none,
+  asked_about: Block? = none,
+}
 
 // There's no replay until the job is over.
 pub fn Replay.of(bench: Bench) -> Replay? {
@@ -20,15 +29,18 @@ pub fn Replay.of(bench: Bench) -> Replay? {
 
 fn Replay.summary_page(self) -> Size { @reviews.value.size + 1 }
 
+// The steps up to and including this page's.
+fn Replay.steps(self) -> [Step] { @bench.job.steps.first_items(@page) }
+
 pub fn show(edit state: Replay) {
   handle_keys(edit state)
 
-  steps = state.bench.job.steps.first_items(state.page)
+  steps = state.steps()
   widgets.header(state.bench, "Replay, at {minutes_text(bench_minutes(steps))}")
   widgets.centered(diagram.draw(state.bench.job.radio, steps, block => state.mark(block)))
 
   if state.page == 0 {
-    start_page(state.bench.job.radio)
+    start_page(state)
   } else if state.page == state.summary_page() {
     summary_page(state)
   } else {
@@ -37,17 +49,52 @@ pub fn show(edit state: Replay) {
 }
 
 fn handle_keys(edit state: Replay) {
+  // This comes first, so that Backspace cancels the question and doesn't turn the page.
+  if state.is_asking and widgets.is_cancel_pressed() { state.close_question() }
+
   if state.page < state.summary_page() {
     if ui.is_pressed(:right, help: "next") or ui.is_pressed(:enter) or ui.is_pressed(:char(' ')) {
-      state.page += 1
+      state.turn_to(state.page + 1)
     }
 
-    if ui.is_pressed(:end, help: "summary") { state.page = state.summary_page() }
+    if ui.is_pressed(:end, help: "summary") { state.turn_to(state.summary_page()) }
   }
 
   if state.page > 0 {
-    if ui.is_pressed(:left, help: "back") or ui.is_pressed(:backspace) { state.page -= 1 }
-    if ui.is_pressed(:home, help: "start") { state.page = 0 }
+    if ui.is_pressed(:left, help: "back") or ui.is_pressed(:backspace) {
+      state.turn_to(state.page - 1)
+    }
+
+    // On a step's page, the key line has no room for this one.
+    help = if state.page == state.summary_page() { "start" } else { "" }
+    if ui.is_pressed(:home, help: help) { state.turn_to(0) }
+  }
+
+  if state.is_asking {
+    widgets.on_typed(key => state.answer_question(key))
+  } else {
+    if is_letter_pressed(valve_key, help: "valve") { state.is_asking = true }
+    if ui.is_pressed(:escape) { state.asked_about = none }
+  }
+}
+
+fn Replay.turn_to(edit self, page: Size) {
+  @page = page
+  @asked_about = none
+  @close_question()
+}
+
+fn Replay.close_question(edit self) {
+  @is_asking = false
+  @mistyped = none
+}
+
+fn Replay.answer_question(edit self, key: Char) {
+  if block_named(@bench.job.radio, key) is some(block) {
+    @asked_about = block
+    @close_question()
+  } else {
+    @mistyped = if key.lower_ascii() == valve_key { none } else { key }
   }
 }
 
@@ -64,21 +111,37 @@ fn Replay.mark(self, block: Block) -> Mark {
 
 fn page(title: Str, children: fn()) { ui.panel(title, height: :fill, padding: (1, 0), children) }
 
-fn start_page(radio: Radio) {
+// Shows the question about a valve, and its answer, in place of the rest of a page.
+fn valve_or(state: Replay, rest: fn()) {
+  radio = state.bench.job.radio
+  if not state.is_asking and state.asked_about is none { return rest() }
+
+  ui.label("")
+  if state.asked_about is some(block) { coach_view.answer(radio, state.steps(), block) }
+  if state.is_asking {
+    complaint = state.mistyped.map(key => words.no_such_block_text(key)) else ""
+    ui.styled_text(widgets.question_runs(coach_view.valve_question(radio), complaint), wraps: false)
+  }
+}
+
+fn start_page(state: Replay) {
+  radio = state.bench.job.radio
   page("Before your first test", () => {
     suspects_line(radio, radio.faults(), "")
-    ui.label("")
-    ui.text(
-      "Each test is judged by what you knew when you chose it. Its bars show how many valves"
-        + " each reading would have left under suspicion. The fewer it leaves on average over"
-        + " all the suspects, the more informative it is."
-    )
-    ui.label("")
-    ui.styled_text([
-      styled("(A)? still a suspect    ", Mark.suspect.style),
-      styled("(A)- just cleared    ", Mark.just_cleared.style),
-      styled("(A)! the fault", Mark.faulty.style),
-    ])
+    valve_or(state, () => {
+      ui.label("")
+      ui.text(
+        "Each test is judged by what you knew when you chose it. Its bars show how many valves"
+          + " each reading would have left under suspicion. The fewer it leaves on average over"
+          + " all the suspects, the more informative it is."
+      )
+      ui.label("")
+      ui.styled_text([
+        styled("(A)? still a suspect    ", Mark.suspect.style),
+        styled("(A)- just cleared    ", Mark.just_cleared.style),
+        styled("(A)! the fault", Mark.faulty.style),
+      ])
+    })
   })
 }
 
@@ -90,10 +153,10 @@ fn step_page(state: Replay) {
   page("Step {position}: {action}", () => {
     verdict_line(review.verdict, review.before, review.after)
     suspects_line(radio, review.after, " left")
-    ui.row(gap: 2, () => {
+    valve_or(state, () => ui.row(gap: 2, () => {
       ui.column(width: :fill, () => forecast(radio, review.before, "Your choice", review.step.test))
       ui.column(width: :fill, () => advice(radio, review))
-    })
+    }))
   })
 }
 
@@ -125,14 +188,16 @@ fn summary_page(state: Replay) {
   route = replay.old_hand(radio, state.fault)
   page("Summary", () => {
     ui.label("The fault: {fault_text(radio, state.fault)}.", style: bold)
-    ui.label("")
-    ui.text(own_summary(state))
-    ui.label("")
-    ui.text(
-      "An old hand, who never guesses, takes {minutes_text(bench_minutes(route))}: "
-        + route.map(step => test_text(radio, step.test)).join(", ")
-        + "."
-    )
+    valve_or(state, () => {
+      ui.label("")
+      ui.text(own_summary(state))
+      ui.label("")
+      ui.text(
+        "An old hand, who never guesses, takes {minutes_text(bench_minutes(route))}: "
+          + route.map(step => test_text(radio, step.test)).join(", ")
+          + "."
+      )
+    })
   })
 }
 

@@ -188,3 +188,42 @@ test "a long job's counts and times have commas" {
   expect summary.contains("after 3,003 min and 1,001 steps, with 1,000 wasted (3,000 min).")
   expect player.type_keys(left).contains("Step 1,001 of 1,001: ")
 }
+
+test "v answers on every page, from the steps up to and including it" {
+  var player = Player.new(30_000)
+  opening = player.type_keys("mvcmdrd\rve")
+  expect opening.contains("E dead is still a suspect")
+  expect opening.contains("E shorted is still a suspect")
+
+  shorted = "E shorted   step 1, measure at C            faint signal      clear signal"
+  first = player.type_keys(right + "VE")
+  expect first.contains("E dead is still a suspect") and first.contains(shorted)
+
+  dead = "E dead      step 2, measure at D            clear signal      no signal"
+  for title in ["Step 2 of 3", "Step 3 of 3", "Summary"] {
+    page = player.type_keys(right + "ve")
+    expect page.contains(title) and page.contains(dead) and page.contains(shorted)
+  }
+}
+
+test "turning the page clears the question or its answer" {
+  turn = each(right, left, end, "\x1b[H", "\r", " ")
+  var player = Player.new(30_000), asker = Player.new(30_000)
+  expect asker.type_keys("mcmdrd\r\r" + each("v", "vk", "ve", "vev") + turn)
+    == player.type_keys("mcmdrd\r\r" + turn)
+}
+
+test "the replay's question takes wrong keys, and is canceled, as the bench's is" {
+  var player = Player.new(30_000)
+  page = player.type_keys("mcmdrd\r" + each("", right, end))
+  answered = player.type_keys("ve")
+  for key in "hknqt?".chars {
+    screen = player.type_keys("v{key}")
+    expect screen.contains("which valve? (A B C D E F G W X Y Z) This set has no '{key}'.")
+    expect screen.contains("Valve E") and not screen.contains("…")
+  }
+
+  expect not player.type_keys("v").contains("has no") and not player.session.has_quit()
+  expect player.type_keys(each("\x1b", "\x7f")) == answered
+  expect player.type_keys("\x1b") == page
+}

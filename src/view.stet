@@ -69,8 +69,10 @@ fn show_screen(edit app: App) -> Screen? {
     }
     :replay(replay) => {
       replay_view.show(edit replay)
-      if asks_for_new_job() { return :menu }
-      common_keys(edit app.shows_help)
+      if not replay.is_asking {
+        if asks_for_new_job() { return :menu }
+        common_keys(edit app.shows_help)
+      }
     }
   }
 

@@ -15,6 +15,24 @@ pub fn is_letter_pressed(letter: Char, help: Str = "") -> Bool {
   ui.is_pressed(:char(letter), help: help) or ui.is_pressed(:char(letter.upper_ascii()))
 }
 
+// A question, and what was wrong with the last key, if anything.
+pub fn question_runs(question: Str, complaint: Str) -> List<Run> {
+  [styled("{question} ", bold), styled(complaint, Style { color: :yellow })]
+}
+
+pub fn is_cancel_pressed() -> Bool {
+  ui.is_pressed(:escape, help: "cancel") or ui.is_pressed(:backspace)
+}
+
+// Takes any character that no earlier shortcut has.
+pub fn on_typed(handle: fn(Char)) {
+  ui.on_event(event => {
+    :key(:char(key), :plain) = event else return false
+    handle(key)
+    true
+  })
+}
+
 pub fn header(bench: Bench, status: Str) {
   kind = match bench.mode {
     :ordinary => ""

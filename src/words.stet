@@ -37,6 +37,8 @@ pub fn block_named(radio: Radio, key: Char) -> Block? {
   radio.blocks().first_where(block => letter(radio, block).lower_ascii() == key.lower_ascii())
 }
 
+pub fn no_such_block_text(key: Char) -> Text { "This set has no '{key}'." }
+
 fn block_title(block: Block) -> Str {
   match block {
     :stage(stage) => stage.title
