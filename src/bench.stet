@@ -1,5 +1,7 @@
 // Turns single keys into actions on a job. An action is two keys, such as m and then B.
+import random
 import ./catalog { JobNumber }
+import ./deduction { suspects_after }
 import ./job { Job, Step, bench_minutes }
 import ./radio { Block, Radio, Test, minutes_for }
 import ./words { block_named, is_key_for }
@@ -13,7 +15,8 @@ pub table Action | key: Char | question: Str {
 // What the next key is an answer to.
 pub type Prompt = next_action | target(Action) | valve | give_up
 
-pub type Mode = ordinary | practice
+// A retry is practice too. It began with `kept` steps of an earlier job.
+pub type Mode = ordinary | practice | retry(kept: Size)
 
 // What the coach was last asked for.
 pub type Request = hint | about(Block)
@@ -59,6 +62,29 @@ pub fn Bench.new(number: JobNumber, is_practice: Bool = false) -> Bench {
   order = catalog.order(number)
   mode: Mode = if is_practice { :practice } else { :ordinary }
   Bench { number, model: order.model, mode, job: Job.new(order.radio, order.fault) }
+}
+
+// Puts the same radio back on the bench, with its first `kept` steps and a fault hidden afresh.
+pub fn Bench.retry(self, kept: Size, edit rng: random.Rng) -> Bench {
+  require @job.is_over(), kept == 0 or kept < @job.steps.size
+  claim result.number == @number and identical(result.job.radio, @job.radio)
+  claim result.job.steps == @job.steps[..kept] and result.mode == :retry(kept)
+  claim result.has_coach() and result.prompt is :next_action and result.request is none
+
+  // The new fault would have given every reading that's kept.
+  claim every step in @job.steps[..kept] {
+    @job.radio.reading(result.job.hidden_fault(), step.test) == step.reading
+  }
+
+  steps = @job.steps[..kept]
+  suspects = suspects_after(@job.radio, steps)
+  fault = suspects[rng.below(suspects.size)]
+  Bench {
+    number: @number,
+    model: @model,
+    mode: :retry(kept),
+    job: Job.resume(@job.radio, fault, steps),
+  }
 }
 
 pub fn Bench.has_coach(self) -> Bool { @mode is not :ordinary and not @job.is_over() }

@@ -1,3 +1,4 @@
+import ./radio { Fault, Stage }
 import ./samples { all_radios }
 
 // Job 30000 has seven stages, A to G. Its fault is that valve D is dead.
@@ -43,4 +44,30 @@ test "no set has a letter that's also an action's key" {
   for radio in all_radios() {
     for action in Action.all { expect block_named(radio, action.key) is none }
   }
+}
+
+// How often each fault is hidden, in this many retries that keep `kept` steps.
+fn retried_faults(bench: Bench, kept: Size, tries: Size) -> Map<Fault, Int> {
+  var rng = random.new(1), counts = Map<Fault, Int>()
+  for _ in 0..tries {
+    var retry = bench.retry(kept, edit rng)
+    for key in "sy".chars { retry.press(key) }
+    counts.increment(retry.job.revealed_fault() else panic("it was given up"))
+  }
+
+  counts
+}
+
+test "a retry hides each suspect about equally often, the old fault included" {
+  four = retried_faults(typed("mcmdrd"), 1, 4000)
+  stages: List<Stage> = [:second_if, :detector, :audio, :output]
+  expect Set.of(four.keys()) == Set.of(stages.map(stage => Fault.dead(:stage(stage))))
+  expect four.values().all(count => 910 <= count <= 1090)  // The mean is 1,000, give or take 27.
+
+  // It's the faults that are equally likely, and not the valves.
+  nine = retried_faults(typed("mbrd"), 1, 4500)
+
+  // 500, give or take 21.
+  expect nine.size == 9 and nine.values().all(count => 430 <= count <= 570)
+  expect retried_faults(typed("mbrd"), 0, 500).size == 18
 }

@@ -32,6 +32,19 @@ pub fn Job.new(take radio: Radio, fault: Fault) -> Job {
   Job { radio, fault }
 }
 
+// A job that's already under way, with steps that didn't mend the set.
+pub fn Job.resume(take radio: Radio, fault: Fault, kept: [Step]) -> Job {
+  require radio.faults().has(fault)
+  require every step in kept {
+    step.reading == radio.reading(fault, step.test) and step.reading is not :cured
+  }
+
+  claim identical(result.radio, old radio) and result.fault == fault
+  claim result.steps == kept and not result.is_over()
+
+  Job { radio, fault, steps: copy kept }
+}
+
 pub fn Job.is_repaired(self) -> Bool {
   claim result == @steps.any(step => step.test == :replace(@fault.block()))
 

@@ -8,8 +8,8 @@ import ./words { letter }
 
 pub type Player { app: App, pub session: ui.Session = ui.Session.new((80, 24)) }
 
-pub fn Player.new(job: JobNumber?, is_practice: Bool = false) -> Player {
-  Player { app: App.new(1, job, is_practice) }
+pub fn Player.new(job: JobNumber?, is_practice: Bool = false, seed: Int = 1) -> Player {
+  Player { app: App.new(seed, job, is_practice) }
 }
 
 // Types the keys, and returns what's then on the screen.

@@ -1,5 +1,6 @@
 // The screen that goes back over a finished job. It has a page for the start, one for each step,
 // and a summary.
+import random
 import extra/term_ui as ui
 import ./bench { Bench, valve_key }
 import ./coach_view { suspects_line, verdict_line }
@@ -31,6 +32,11 @@ fn Replay.summary_page(self) -> Size { @reviews.value.size + 1 }
 
 // The steps up to and including this page's.
 fn Replay.steps(self) -> [Step] { @bench.job.steps.first_items(@page) }
+
+// Puts the radio back on the bench, just before this page's step if it has one.
+pub fn Replay.retry(self, edit rng: random.Rng) -> Bench {
+  @bench.retry(if 0 < @page < @summary_page() { @page - 1 } else { 0 }, edit rng)
+}
 
 pub fn show(edit state: Replay) {
   handle_keys(edit state)

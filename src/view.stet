@@ -21,7 +21,8 @@ pub type App {
 const min_columns = 80
 const min_rows = 24
 
-// Starts on the given job, or else at the menu. The seed decides which jobs the menu gives.
+// Starts on the given job, or else at the menu. The seed decides which jobs the menu gives, and
+// which faults retries hide.
 pub fn App.new(seed: Int, job: JobNumber?, is_practice: Bool) -> App {
   App {
     rng: random.new(seed),
@@ -70,6 +71,7 @@ fn show_screen(edit app: App) -> Screen? {
     :replay(replay) => {
       replay_view.show(edit replay)
       if not replay.is_asking {
+        if is_letter_pressed('t', help: "retry") { return :bench(replay.retry(edit app.rng)) }
         if asks_for_new_job() { return :menu }
         common_keys(edit app.shows_help)
       }

@@ -99,3 +99,43 @@ test "a number gives the same job in practice, and the menu is left with practic
   expect player.type_keys("\r").contains("Practice · Job 30000")
   expect player.type_keys("n").contains("Practice is on")
 }
+
+const right = "\x1b[C"
+const end = "\x1b[F"
+
+test "t puts the radio back on the bench, as practice, just before the page's step" {
+  var player = Player.new(30_000)
+  page = player.type_keys("mcmdrd\r" + right.repeat(2))
+  expect page.lines()[23]
+    == "right next  end summary  left back  v valve  t retry  n new job  ? help  q quit"
+
+  screen = player.type_keys(each("t", "T"))
+  for text in [
+    "Retry · Job 30000: Tansley Pilgrim console",
+    "Bench time 3 min",
+    "1  measure at C     clear signal  3 min",
+    "4 suspects left: D E F G dead",
+    "│ (C)-│ ✓ │ (D)?│   │",
+  ] {
+    expect screen.contains(text)
+  }
+
+  expect not screen.contains("measure at D")
+  hint = player.type_keys("h")
+  expect hint.contains("Hint: measure at E") and hint.contains("Leaves 2.0 valves")
+}
+
+test "t keeps no steps on the opening page, the first step or the summary" {
+  var player = Player.new(30_000)
+  screen = player.type_keys(each("mcmdrd", "mcsy", "sy") + "\r" + each("", right, end) + "t")
+  for text in ["Retry · Job 30000", "Bench time 0 min", "The customer says", "18 suspects: "] {
+    expect screen.contains(text)
+  }
+}
+
+test "a retry leaves the menu's setting as it was" {
+  (toggle, setting) = each(("", "Practice is off"), ("p", "Practice is on"))
+  var player = Player.new(none)
+  expect player.type_keys("{toggle}1sy\rt").starts_with(" Retry · Job 1")
+  expect player.type_keys("syn").contains(setting)
+}

@@ -37,6 +37,7 @@ pub fn header(bench: Bench, status: Str) {
   kind = match bench.mode {
     :ordinary => ""
     :practice => "Practice · "
+    :retry(_) => "Retry · "
   }
 
   ui.row(padding: (1, 0), style: Style { reverse: true }, () => {
