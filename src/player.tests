@@ -21,6 +21,9 @@ pub fn Player.frame_after(edit self, keys: Str) -> Frame {
 // The same, as plain text.
 pub fn Player.type_keys(edit self, keys: Str) -> Text { @frame_after(keys).text() }
 
+// A screen's words, without its upright borders, so that a sentence can be found across its lines.
+pub fn unwrapped(screen: Str) -> Text { screen.replace("│", " ").words().list().join(" ") }
+
 pub fn keys_for(radio: Radio, test: Test) -> Text {
   match test {
     :measure(block) => "m{letter(radio, block)}"

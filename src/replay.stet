@@ -1,8 +1,8 @@
 // Goes back over a job, and judges each step by what was known when it was taken.
 import ./deduction {
   all_in, all_read_alike, best_probe, certain_block, fits_exactly, is_certain, is_unbeaten, left_if,
-  left_overall, narrowed, tells_nothing, total_left, unbeaten_test_tells_something, valve_count,
-  valves_left,
+  left_overall, narrowed, suspects_after, tells_nothing, total_left, unbeaten_test_tells_something,
+  valve_count, valves_left,
 }
 import ./job { Job, Step }
 import ./radio { Block, Fault, Radio, Test, minutes_for }
@@ -211,28 +211,35 @@ spec fn rule_out_all_but(radio: Radio, steps: [Step], block: Block) -> Bool {
   }
 }
 
-// How an old hand would do the whole job. The fault only supplies the readings.
-pub fn old_hand(radio: Radio, fault: Fault) -> List<Step> {
+// The whole job, if an old hand takes over after the `kept` steps. The fault only supplies the
+// readings.
+pub fn old_hand(radio: Radio, fault: Fault, kept: [Step] = []) -> List<Step> {
+  claim kept.is_prefix_of(result)
+
   // The old hand mends the set, and never replaces a good valve.
   claim terminates
   claim result.any(step => step.test == :replace(fault.block()))
-  claim every step in result {
-    if step.test is :replace(block) { block == fault.block() }
+  claim every at, step in result {
+    if at >= kept.size and step.test is :replace(block) { block == fault.block() }
   }
 
-  // Nor does it guess: its own readings have ruled out every other valve before the swap.
+  // Nor does it guess: the readings have ruled out every other valve before the swap.
   claim every step in result { step.reading == radio.reading(fault, step.test) }
   claim every at, step in result {
-    if step.test is :replace(block) { rule_out_all_but(radio, result[..at], block) }
+    if at >= kept.size and step.test is :replace(block) {
+      rule_out_all_but(radio, result[..at], block)
+    }
   }
 
-  var job = Job.new(radio, fault), suspects = radio.faults()
+  var job = Job.resume(radio, fault, kept), suspects = suspects_after(radio, kept)
   while not job.is_over() {
     decreases if job.is_over() { 0 } else { suspects.size }
     invariant suspects.has(fault) and every each in suspects { radio.faults().has(each) }
-    invariant fits_exactly(radio, suspects, job.steps)
+    invariant fits_exactly(radio, suspects, job.steps) and kept.is_prefix_of(job.steps)
     invariant every at, step in job.steps {
-      if step.test is :replace(block) { rule_out_all_but(radio, job.steps[..at], block) }
+      if at >= kept.size and step.test is :replace(block) {
+        rule_out_all_but(radio, job.steps[..at], block)
+      }
     }
 
     test = best_step(radio, suspects)

@@ -1,5 +1,5 @@
 import ./catalog { JobNumber }
-import ./samples { all_radios, large_radio, small_radio }
+import ./samples { all_radios, all_tests, large_radio, small_radio }
 
 fn reviews_of(radio: Radio, fault: Fault, tests: [Test]) -> List<Review> {
   var job = Job.new(radio, fault)
@@ -93,4 +93,19 @@ test "a repair is sure when the valve is known, even if it may be either dead or
   step = Step { test: :measure(:supply(:x)), reading: :volts(:weak) }
   expect verdict(large_radio(), suspects, step) == :useful
   expect advice(large_radio(), suspects, step.test) == :replace(:stage(:rf))
+}
+
+// The summary has room to list this many.
+test "the old hand needs at most six more steps, whatever steps were kept" (
+  number: JobNumber,
+  choices: [u8; 3],
+) {
+  order = catalog.order(number)
+  harmless = all_tests(order.radio).filter(test => test != :replace(order.fault.block()))
+  var job = Job.new(order.radio, order.fault)
+  for choice in choices {
+    job.perform(harmless[choice % harmless.size])
+    route = old_hand(order.radio, order.fault, job.steps)[job.steps.size..]
+    expect route.size <= 6 and route.count(step => step.test is :replace(_)) == 1
+  }
 }

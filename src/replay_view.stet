@@ -190,21 +190,31 @@ fn forecast(radio: Radio, suspects: [Fault], title: Str, test: Test) {
 }
 
 fn summary_page(state: Replay) {
-  radio = state.bench.job.radio
-  route = replay.old_hand(radio, state.fault)
   page("Summary", () => {
-    ui.label("The fault: {fault_text(radio, state.fault)}.", style: bold)
+    ui.label("The fault: {fault_text(state.bench.job.radio, state.fault)}.", style: bold)
     valve_or(state, () => {
-      ui.label("")
+      // A retry needs this row for what's said of the old hand.
+      if state.bench.mode is not :retry(_) { ui.label("") }
       ui.text(own_summary(state))
       ui.label("")
-      ui.text(
-        "An old hand, who never guesses, takes {minutes_text(bench_minutes(route))}: "
-          + route.map(step => test_text(radio, step.test)).join(", ")
-          + "."
-      )
+      ui.text(old_hand_summary(state))
     })
   })
+}
+
+fn old_hand_summary(state: Replay) -> Text {
+  job = state.bench.job
+  kept = if state.bench.mode is :retry(count) { count } else { 0 }
+  steps = replay.old_hand(job.radio, state.fault, job.steps[..kept])
+  time = minutes_text(bench_minutes(steps))
+  effort = match state.bench.mode {
+    :ordinary | :practice => "takes {time}"
+    :retry(0) => "takes over with no kept steps, and takes {time} in all"
+    :retry(_) => "takes over after the {kept.with_noun("kept step")}, and takes {time} in all"
+  }
+
+  route = steps[kept..].map(step => test_text(job.radio, step.test)).join(", ")
+  "An old hand, who never guesses, {effort}: {route}."
 }
 
 fn own_summary(state: Replay) -> Text {
