@@ -168,3 +168,6 @@ test "an answer stays up as a hint does, and each takes the other's place" {
 
   expect practice_after("hv").contains("Hint") and not practice_after("hvd").contains("Hint")
 }
+
+expect practice_after("").lines()[23]
+  == "m measure  i inject  r replace  h hint  v valve  s give up  ? help  q quit"

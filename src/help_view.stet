@@ -24,14 +24,29 @@ const topics: List<(Text, Text)> = [
     "A test signal stands in for all that feeds the point. The sound from the speaker tells you about all the other stages.",
   ),
   ("Replace", "A new valve cures the set if the old one was at fault."),
+  (
+    "Practice",
+    "On the menu, p turns it on or off. A coach then shows the suspects, and h gives a hint. v and a"
+      + " letter asks whether that valve is still a suspect, or which step ruled it out. Both are"
+      + " free, and Esc clears them. v also works in any replay.",
+  ),
+  (
+    "Retry",
+    "In a replay, t puts the set back on the bench, as practice, just before that page's step, or"
+      + " else at the start. A fault is hidden afresh among the suspects at that point.",
+  ),
 ]
+
+// On a shorter screen, there's no room for blank lines between the topics.
+const rows_for_gaps = 30
 
 // Covers all of the screen's rows but the key line, so that no scraps show around it. Returns
 // whether a key has closed it.
 pub fn show(columns: Size, rows: Size) -> Bool {
   var is_closed = false
   (width, height): (ui.Length, ui.Length) = (:fixed(columns), :fixed(rows - 1))
-  ui.dialog("help", "How to find the fault", width, height, gap: 1, () => {
+  gap = if rows >= rows_for_gaps { 1 } else { 0 }
+  ui.dialog("help", "How to find the fault", width, height, gap, () => {
     for (title, explanation) in topics {
       ui.row(() => {
         ui.label(title, style: bold, width: :fixed(11))

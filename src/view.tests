@@ -1,4 +1,4 @@
-import ./player { Player }
+import ./player { Player, unwrapped }
 
 test "a small terminal gets a notice, and the job waits until it's larger" {
   var player = Player.new(30_000)
@@ -41,7 +41,24 @@ fn outcome(keys: Str, columns: Int, last_key: Char) -> (Text, Bool) {
 }
 
 test "on every screen, a capital does what its small letter does" {
-  keys = each("", "?", "3", "3?", "3m", "3i", "3r", "3s", "3sy", "3sy\r", "3sy\r?")
+  keys = each(
+    "",
+    "?",
+    "3",
+    "3?",
+    "3m",
+    "3i",
+    "3r",
+    "3s",
+    "3sy",
+    "3sy\r",
+    "3sy\r?",
+    "3sy\rv",
+    "p3",
+    "p3m",
+    "p3v",
+    "p3h",
+  )
   columns = each(80, 79)
   for capital in "ABCDEFGHIJKLMNOPQRSTUVWXYZ".chars {
     expect outcome(keys, columns, capital) == outcome(keys, columns, capital.lower_ascii())
@@ -58,7 +75,10 @@ test "the help is free, and keys don't reach the job behind it" {
 }
 
 test "any keys give a screen that isn't cut short" (choices: [u8; 40]) {
-  keys = ["1", "3", "m", "i", "r", "a", "b", "g", "w", "z", "sy", "n", "?", "\r", "\x7f", "\x1b[D"]
+  keys = [
+    "1", "3", "m", "i", "r", "a", "b", "g", "w", "z", "sy", "n", "?", "\r", "\x7f", "\x1b[D", "p",
+    "h", "v", "t",
+  ]
   var player = Player.new(none)
   for choice in choices {
     expect not player.type_keys(keys[choice % keys.size]).contains("…")
@@ -138,4 +158,15 @@ test "a retry leaves the menu's setting as it was" {
   var player = Player.new(none)
   expect player.type_keys("{toggle}1sy\rt").starts_with(" Retry · Job 1")
   expect player.type_keys("syn").contains(setting)
+}
+
+test "the help explains the keys for practice, and all of it is in view" {
+  var player = Player.new(none)
+  player.session.resize((80, each(24, 29, 30)))
+  help = unwrapped(player.type_keys("?"))
+  for text in ["The signal passes", "p turns it on", "h gives a hint", "v and a letter", "t puts"] {
+    expect help.contains(text)
+  }
+
+  expect help.contains("among the suspects at that point.") and not help.contains("…")
 }
