@@ -1,8 +1,8 @@
 // Plays whole jobs by their keys, and compares the screens with a plain model. The proofs stop at
 // the values that the screens are given, and this checks what's made of those.
 import ./catalog { JobNumber, Order, order }
-import ./player { Player, keys_for }
-import ./radio { Fault, Radio, Test }
+import ./player { Player, keys_for, unwrapped }
+import ./radio { Block, Fault, Radio, Test }
 import ./samples { all_tests }
 import ./words { fault_text, letter, reading_text, suspects_text, test_text }
 
@@ -35,6 +35,9 @@ fn next_step(radio: Radio, suspects: [Fault]) -> Test {
 }
 
 fn single_spaced(text: Str) -> Text { text.words().list().join(" ") }
+
+// Each row's words, without its borders.
+fn rows(screen: Str) -> List<Text> { screen.lines().map(line => unwrapped(line)) }
 
 // What's in the 40 columns from `left` on.
 fn half(screen: Str, left: Size) -> Text {
@@ -91,7 +94,8 @@ fn check_advice(advice: Str, job: Order, suspects: [Fault], chosen: Test) {
   }
 }
 
-fn check_step(screen: Str, job: Order, before: [Fault], test: Test) {
+// What the replay and the coach both show of a step.
+fn check_verdict(screen: Str, job: Order, before: [Fault], test: Test) {
   radio = job.radio
   after = left_by(radio, before, test, job.fault)
   is_cure = test == :replace(job.fault.block())
@@ -105,7 +109,7 @@ fn check_step(screen: Str, job: Order, before: [Fault], test: Test) {
 
   expect screen.contains(verdict)
   count = after.size.with_noun("suspect", "suspects")
-  expect single_spaced(screen).contains("│ {count} left: {suspects_text(radio, after)} │")
+  expect rows(screen).has("{count} left: {suspects_text(radio, after)}")
 
   for block in radio.blocks() {
     valve = "({letter(radio, block)})"
@@ -115,7 +119,11 @@ fn check_step(screen: Str, job: Order, before: [Fault], test: Test) {
     expect screen.contains("{valve}!") == (is_suspect and is_cure)
     expect screen.contains("{valve}-") == (was_suspect and not is_suspect)
   }
+}
 
+fn check_step(screen: Str, job: Order, before: [Fault], test: Test) {
+  radio = job.radio
+  check_verdict(screen, job, before, test)
   expect half(screen, 0).contains("Your choice: {test_text(radio, test)}")
   check_chart(half(screen, 0), radio, before, test)
   check_advice(half(screen, 40), job, before, test)
@@ -146,8 +154,16 @@ fn check_bench(edit player: Player, job: Order, tests: [Test]) -> List<Test> {
   taken
 }
 
-fn check_old_hand(summary: Str, job: Order) {
-  var suspects = job.radio.faults(), route = List<Test>()
+// The suspects that these tests leave.
+fn left_after(job: Order, tests: [Test]) -> List<Fault> {
+  var suspects = job.radio.faults()
+  for test in tests { suspects = left_by(job.radio, suspects, test, job.fault) }
+  suspects
+}
+
+// `kept` is none unless the job is a retry.
+fn check_old_hand(summary: Str, job: Order, kept: [Test]?) {
+  var suspects = left_after(job, kept else []), route = List<Test>()
   while route.last() is not some(:replace(_)) {
     test = next_step(job.radio, suspects)
     route.push(test)
@@ -155,14 +171,23 @@ fn check_old_hand(summary: Str, job: Order) {
   }
 
   steps = route.map(test => test_text(job.radio, test)).join(", ")
-  expect summary.contains("takes {route.sum(price)} min: {steps}.")
+  if kept is some(tests) {
+    expect summary.contains("takes over")
+    expect summary.contains("takes {tests.sum(price) + route.sum(price)} min in all: {steps}.")
+  } else {
+    expect summary.contains("takes {route.sum(price)} min: {steps}.")
+  }
 }
 
 fn check_job(job: Order, tests: [Test]) {
-  radio = job.radio
   var player = Player.new(job.number)
   taken = check_bench(edit player, job, tests)
+  check_replay(edit player, job, taken, none)
+}
 
+// Opens the replay, and reads it through to the summary.
+fn check_replay(edit player: Player, job: Order, taken: [Test], kept: [Test]?) {
+  radio = job.radio
   var suspects = radio.faults(), wasted = List<Test>(), is_lucky = false
   expect player.type_keys("\r").contains("suspects: {suspects_text(radio, suspects)}")
   for at, test in taken {
@@ -197,7 +222,7 @@ fn check_job(job: Order, tests: [Test]) {
   )
 
   expect summary.contains("lucky guess") == is_lucky and summary.contains("luck") == is_lucky
-  check_old_hand(summary, job)
+  check_old_hand(summary, job, kept)
 }
 
 test "any job's screens agree with a plain model" (
@@ -275,4 +300,117 @@ test "a slip onto another action's key is free, whatever was meant and typed aro
     taken.push(test)
     check_latest_entry(single_spaced(player.type_keys(keys)), job, taken)
   }
+}
+
+fn check_answer(screen: Str, job: Order, taken: [Test], block: Block) {
+  radio = job.radio
+  var expected = List<Text>()
+  for fault in radio.faults().filter(each => each.block() == block) {
+    name = "{letter(radio, block)} {if fault is :dead(_) { "dead" } else { "shorted" }}"
+    var count = 0
+    while count < taken.size and left_after(job, taken[..count + 1]).has(fault) { count += 1 }
+    expected.push(
+      if taken.get(count) is some(test) {
+        "{name} step {count + 1}, {test_text(radio, test)} {reading_text(radio.reading(fault, test))}"
+          + " {reading_text(radio.reading(job.fault, test))}"
+      } else {
+        "{name} is still a suspect"
+      }
+    )
+  }
+
+  expect rows(screen).filter(row => row.contains(" step ") or row.contains("is still a"))
+    == expected
+}
+
+// Asks for a hint and about a valve, and checks all that the coach shows.
+fn check_coach(edit player: Player, job: Order, taken: [Test], choice: u8) {
+  radio = job.radio
+  block = radio.blocks()[choice % radio.blocks().size]
+  suspects = left_after(job, taken)
+  before = player.type_keys("")
+  hint = player.type_keys("h")
+  step = next_step(radio, suspects)
+  expect hint.contains("Hint: {test_text(radio, step)} ")
+  check_chart(half(hint, 0) + " " + half(hint, 40), radio, suspects, step)
+
+  answer = player.type_keys("v{letter(radio, block)}")
+  check_answer(answer, job, taken, block)
+  expect player.type_keys("\x1b") == before
+
+  for screen in [before, hint, answer] {
+    expect screen.lines()[22] == "What next?" and not screen.contains("…")
+    expect screen.contains("└────W")  // This is the diagram's last row.
+    if taken.last() is some(test) {
+      check_latest_entry(single_spaced(screen), job, taken)
+      check_verdict(screen, job, left_after(job, taken[..taken.size - 1]), test)
+    } else {
+      expect screen.contains("suspects: {suspects_text(radio, suspects)}")
+    }
+  }
+}
+
+// Takes a test for each choice, none of which mends the set, and asks the coach all the way.
+fn check_practice(edit player: Player, job: Order, edit taken: List<Test>, choices: [(u8, u8)]) {
+  harmless = all_tests(job.radio).filter(test => test != :replace(job.fault.block()))
+  check_coach(edit player, job, taken, 0)
+  for (choice, valve) in choices {
+    test = harmless[choice % harmless.size]
+    taken.push(test)
+    _ = player.type_keys(keys_for(job.radio, test))
+    check_coach(edit player, job, taken, valve)
+  }
+}
+
+test "the coach agrees with the plain model, and so does the replay afterward" (
+  number: JobNumber,
+  choices: [(u8, u8); 4],
+) {
+  set_time_limit(120s)
+  job = order(number)
+  var player = Player.new(number, is_practice: true), taken = List<Test>()
+  check_practice(edit player, job, edit taken, choices)
+  _ = player.type_keys("sy")
+  check_replay(edit player, job, taken, none)
+
+  for at, (_, choice) in reverse choices {
+    block = job.radio.blocks()[choice % job.radio.blocks().size]
+    page = player.type_keys("\x1b[Dv{letter(job.radio, block)}")
+    check_answer(page, job, taken[..at + 1], block)
+  }
+}
+
+// The fault that's revealed if the job is given up after these keys.
+fn fault_after(job: Order, seed: Int, keys: Str) -> Fault {
+  var player = Player.new(job.number, seed: seed)
+  screen = player.type_keys("{keys}sy")
+  job.radio.faults().first_where(fault => screen.contains(fault_text(job.radio, fault)))
+    else panic("it names no fault")
+}
+
+test "a retry agrees with the fault that it had before its first new test" (
+  number: JobNumber,
+  seed: Int,
+  first_try: [u8; 4],
+  page: u8,
+  choices: [(u8, u8); 2],
+) {
+  set_time_limit(120s)
+  original = order(number)
+  harmless = all_tests(original.radio).filter(test => test != :replace(original.fault.block()))
+  tests = first_try.map(choice => harmless[choice % harmless.size])
+  kept = tests[..page % tests.size]
+  keys =
+    tests.map(test => keys_for(original.radio, test)).join("") + "sy\r{"\r".repeat(kept.size + 1)}t"
+
+  // A twin with the same seed gives up at once, to learn the new fault.
+  job = Order { ..original, fault: fault_after(original, seed, keys) }
+  expect left_after(original, kept).has(job.fault)
+
+  var player = Player.new(number, seed: seed), taken = copy kept
+  _ = player.type_keys(keys)
+  check_practice(edit player, job, edit taken, choices)
+  taken.push(:replace(job.fault.block()))
+  expect player.type_keys("r{letter(job.radio, job.fault.block())}").contains("It plays!")
+  check_replay(edit player, job, taken, kept)
 }

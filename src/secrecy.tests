@@ -6,6 +6,7 @@ import ./catalog { JobNumber, Level, Order, order }
 import ./player { Player, keys_for }
 import ./radio { Reading }
 import ./samples { all_tests }
+import ./words { letter }
 
 // All that can be seen, colors included, apart from the job's number and the model's name.
 data Look { heading: Text, heading_styles: List<Style>, rows: List<List<Run>>, cursor: (Int, Int)? }
@@ -85,4 +86,47 @@ test "unfinished jobs with the same readings look the same, in any order of test
 
     expect compared >= jobs.size
   }
+}
+
+test "the coach says the same whichever suspect is the real fault" {
+  set_time_limit(120s)
+  var rng = random.new(1)
+  for jobs in lookalikes(each(Level.all)) {
+    radio = jobs[0].radio
+    tests = rng.sample(radio.probes(), 3)
+    questions = rng.sample(radio.blocks(), 3).map(block => "v{letter(radio, block)}")
+    var seen = Map<List<Reading>, List<Look>>(), compared = 0
+    for job in jobs {
+      var player = Player.new(job.number, is_practice: true)
+      for count in 0..=tests.size {
+        step = if count == 0 { "" } else { keys_for(radio, tests[count - 1]) }
+        var looks = List<Look>()
+        for keys in [step, "h", questions[count % questions.size], "vk", "m"] {
+          looks.push(look_after(edit player, job, keys))
+        }
+
+        readings = tests[..count].map(test => radio.reading(job.fault, test))
+        if seen.has(readings) { compared += 1 }
+        expect seen.get_or_insert(readings, looks) == looks
+      }
+    }
+
+    expect compared >= jobs.size
+  }
+}
+
+test "a retry looks the same whichever fault it hides" {
+  job = order(30_000)
+  var seen = Map<Text, Look>(), endings = Set<Text>()
+  for seed in 0..12 {
+    var player = Player.new(job.number, seed: seed)
+    for keys in ["mcmdrd\r\r\rt", "h", "vd", "ve", "mg"] {
+      look = look_after(edit player, job, keys)
+      expect seen.get_or_insert(keys, look) == look
+    }
+
+    endings.add(player.type_keys("sy"))
+  }
+
+  expect endings.size == 4
 }
