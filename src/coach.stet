@@ -1,6 +1,6 @@
 // What the coach can say. It's given the radio and the readings, and never the job, so nothing that
 // it says can depend on which suspect is the real fault.
-import ./deduction { narrowed, suspects_after }
+import ./deduction { fits_exactly, narrowed, suspects_after }
 import ./job { Job, Step }
 import ./radio { Block, Fault, Radio, Reading }
 import ./replay { Verdict }
@@ -9,7 +9,8 @@ import ./replay { Verdict }
 pub data Progress { before: List<Fault>, after: List<Fault>, verdict: Verdict? }
 
 pub fn progress(radio: Radio, steps: [Step]) -> Progress {
-  claim result.after == suspects_after(radio, steps)
+  claim fits_exactly(radio, result.after, steps)
+  claim result.before.all_distinct(fault => fault) and result.after.all_distinct(fault => fault)
   claim (result.verdict is none) == steps.is_empty()
 
   last = steps.last()
@@ -26,9 +27,11 @@ pub fn progress(radio: Radio, steps: [Step]) -> Progress {
 // After any step, the coach has the suspects and the verdict that the replay later gives that step.
 pub proof fn agrees_with_the_replay(job: Job, at: Size) {
   require at < job.steps.size
-  claim progress(job.radio, job.steps[..at + 1]).before == replay.review(job)[at].before
-  claim progress(job.radio, job.steps[..at + 1]).after == replay.review(job)[at].after
-  claim progress(job.radio, job.steps[..at + 1]).verdict == replay.review(job)[at].verdict
+  spec coached = progress(job.radio, job.steps[..at + 1])
+  spec replayed = replay.review(job)[at]
+  claim every fault: Fault { coached.before.has(fault) == replayed.before.has(fault) }
+  claim every fault: Fault { coached.after.has(fault) == replayed.after.has(fault) }
+  claim coached.verdict == replayed.verdict
 }
 
 // A step that a fault disagrees with, its position among the steps, and what the fault would have
