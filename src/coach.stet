@@ -27,6 +27,7 @@ pub fn progress(radio: Radio, steps: [Step]) -> Progress {
 // After any step, the coach has the suspects and the verdict that the replay later gives that step.
 pub proof fn agrees_with_the_replay(job: Job, at: Size) {
   require at < job.steps.size
+
   spec coached = progress(job.radio, job.steps[..at + 1])
   spec replayed = replay.review(job)[at]
   claim every fault: Fault { coached.before.has(fault) == replayed.before.has(fault) }

@@ -44,6 +44,20 @@ fn main() {
   wait_for(terminal, edit screen, "Bench time 2,000 min")
   terminal.add("sy\r\x1b[F".bytes)
   wait_for(terminal, edit screen, "999 wasted (1,998 min)")
+
+  // Retry its last step, and go on with the coach.
+  terminal.add("\x1b[Dt".bytes)
+  wait_for(terminal, edit screen, "Retry")
+  wait_for(terminal, edit screen, "Bench time 1,998 min")
+  terminal.add("mwhvw".bytes)
+  wait_for(terminal, edit screen, "1,000  measure at W")
+  wait_for(terminal, edit screen, "Valve W")
+  terminal.add("sy\r\x1b[F".bytes)
+  wait_for(terminal, edit screen, "takes over after the 999 kept steps")
+
+  terminal.add("np1h".bytes)
+  wait_for(terminal, edit screen, "Practice")
+  wait_for(terminal, edit screen, "Hint: ")
   terminal.add("q".bytes)
 
   // Read to the end, since it can't end while the terminal's buffer is full.
