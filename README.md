@@ -1,6 +1,6 @@
 # Find the Dead Stage
 
-A fault-finding trainer for the terminal. It invents a valve radio, draws it as connected blocks on shared power supplies, and hides one fault. You find it in as little bench time as you can. Then it replays the job, showing the suspects left at each step and a test that would have told you more.
+A fault-finding trainer for the terminal. It invents a valve radio, draws it as connected blocks on shared power supplies, and hides one fault. You find it in as little bench time as you can. Then it replays the job, showing the suspects left at each step and a test that would have told you more. In practice, a coach helps as you go, and any step of a replay can be tried again.
 
 ```
           ┌──────┐
@@ -22,8 +22,9 @@ A fault-finding trainer for the terminal. It invents a valve radio, draws it as 
 Build it with `stet build`. It needs a terminal of at least 80 by 24.
 
 ```sh
-tmp/main          # pick a kind of set from the menu
-tmp/main 30000    # do the job above; any number from 10000 to 39999 always gives the same job
+tmp/main             # pick a kind of set from the menu
+tmp/main 30000       # do the job above; any number from 10000 to 39999 always gives the same job
+tmp/main --practice  # start with practice on, with or without a job number
 ```
 
 | Keys | What they do | Bench time |
@@ -31,10 +32,14 @@ tmp/main 30000    # do the job above; any number from 10000 to 39999 always give
 | `m`, then a letter | Measure the signal or the voltage at that point | 3 min, or 2 for a voltage |
 | `i`, then a letter | Inject a test signal there, and listen to the speaker | 3 min |
 | `r`, then a letter | Replace that valve | 10 min |
-| Esc | Cancel an action before its letter | |
+| `p` | On the menu, turn practice on or off | |
+| `h` | In practice, get a hint | |
+| `v`, then a letter | In practice or any replay, ask about that valve | |
+| Esc | Cancel a question before its letter. With none open, clear a hint or an answer | |
 | Page Up, Page Down | Scroll the notebook. A new reading brings it back to the end | |
 | `s`, then `y` | Give up, and see the fault | |
-| Enter, then ← and → | Replay a finished job | |
+| Enter, then ← and → | Replay a finished job. Home and End go to its first page and its summary | |
+| `t` | In a replay, try again from just before that page's step | |
 | `n`, `?`, `q` | New job (once this one is over), help, quit | |
 
 Letters work in either case. For example, `mc`, `md` and `rd` mend job 30000 in 16 minutes.
@@ -43,11 +48,22 @@ While `m`, `i` or `r` is waiting for its letter, a different action's key closes
 
 The replay judges a test by how many valves it leaves under suspicion, on average over the suspects. A suspect is a fault, so a valve that may be either dead or shorted is two suspects, but one valve.
 
+### Practice
+A practice job has the same radio, fault, prices and verdicts as any other. Until it's over, a coach marks the valves on the diagram, lists the suspects and judges your last step, as the replay will. Asking it is free.
+
+- `h` shows the step that the old hand would take now, with its chart. It doesn't take the step.
+- `v` and a letter tells you, for each fault that the valve can have, either that it's still a suspect, or the earliest step that ruled it out, what it would have read there and what you got. In a replay, it goes by the steps up to and including that page, and turning the page clears it.
+
+A hint or an answer stays up until your next step, another hint or answer, or Esc. In practice, `h` and `v` count as actions' keys, so `m` `v` `e` and `v` `r` `e` do nothing. In an ordinary job they're just wrong keys.
+
+### Trying again
+On a step's page of any replay, `t` puts the same radio back on the bench, as practice, just before that step. The earlier steps are kept, with their bench time. On the opening page or the summary, none are. A fault is hidden afresh, drawn evenly from the suspects at that point, so it may be the old one. A retry has its own replay, in whose summary the old hand takes over after the kept steps, and it can be retried in turn. The job's number still gives the original job.
+
 ## What's proved
 On the bench:
-- A job starts with its number's radio and fault, and no key changes either, or takes back a step. Every reading is the one that the radio's model gives for that fault.
+- A job starts with its number's radio and fault, and a retry with the same radio, the kept steps and a fault that would have given all their readings. No key at the bench changes the radio or the fault, or takes back a step. Every reading is the one that the radio's model gives for that fault.
 - With no question open, an action's key and then a block's letter take just that test, and are charged once, at that action's price. The exception is an injection into the rectifier or a supply, which is refused. Any other key is free, and canceling leaves no question open. An action's key is never taken for a block's letter.
-- While an action is waiting for its letter, a different action's key closes the question, and neither it nor the key after it is charged. Any other wrong key leaves the question open.
+- While an action is waiting for its letter, a different action's key closes the question, and neither it nor the key after it is charged. Any other wrong key leaves the question open. In practice, `h` and `v` count as actions' keys, and `v`'s question follows the same rule.
 - Replacing the faulty valve cures the set, and nothing else does. Only that, or `s` and then `y`, ends the job, and it then stays over. The job reveals its fault just when it's over.
 - Any two faults of any radio can be told apart by a measurement or an injection. Whatever the fault, one of those rules out any other valve.
 
@@ -58,17 +74,25 @@ In the replay:
 - If every suspect was in one valve, you're told to replace it, unless you did. Otherwise the best measurement or injection is called more informative, or as good and quicker, just when it leaves fewer valves on average than your test, or as few in less time, judged on the suspects that you had beforehand. "Well chosen" means that none does.
 - A swap is never well chosen while another valve was under suspicion. You're always shown the best measurement or injection beside it, and if that doesn't beat the swap, the advice is "Test before you swap".
 - A wasted test is never well chosen, and following the advice never wastes a test or a good valve.
-- The old hand never goes on forever, and replaces the faulty valve and no other, and only once its own readings have ruled out all the rest.
+- The old hand never goes on forever, and replaces the faulty valve and no other, and only once the readings have ruled out all the rest. In a retry, its steps come after the kept ones.
+
+Of the coach:
+- `h`, `v` and the key that answers `v` never change the job or its time. An ordinary job's bench never has a hint, an answer or the question about a valve.
+- No key at the bench takes down a hint or an answer, unless it takes a step, asks for another or cancels with no question open. That it's hidden once you give up is only tested.
+- Its suspects are exactly the faults that fit your readings, each listed once. After any step, they and the verdict are the ones that the replay gives that step.
+- An answer covers just the faults that the valve can have. It calls one a suspect just when it fits your readings. Otherwise it names the earliest step that the fault disagrees with, and what the fault would have read.
 
 The proofs start at the keys that are passed to the bench, and stop at the values that are passed to the screens. They take the radio's model and the prices as given, and don't rule out a panic.
 
 ## What's only tested
 - That the model's readings follow the wiring, that the diagram shows that wiring, and that the old hand needs at most six steps. These are tried on every radio that a job number can give.
-- That the old hand takes the most informative test each time, and that the step advised after giving up is the one that it would take.
+- That the old hand takes the most informative test each time, and that a hint and the step advised after giving up are the one that it would take.
 - That of tests that are as informative and as quick, a measurement is advised before an injection, and then the earlier letter.
 - Inventing the radios and their faults. All 30,000 jobs are pinned by fingerprints, and each kind of set's faults come up about equally often.
-- The prices, which keys reach the bench, and all that's on the screen. Whole jobs are played by their keys, and the notebook, suspects, verdicts, charts, advice and summary are compared with a plain model.
-- That the screen doesn't give the fault away. For one radio with each choice of stages, jobs with different faults look the same, colors included, for as long as their readings agree.
+- That a retry's suspects come up about equally often, which steps `t` keeps, and that the old hand then needs at most six more.
+- `v` in a replay: its keys, and which steps its answer goes by.
+- The prices, which keys reach the bench, and all that's on the screen. Whole jobs are played by their keys, and the notebook, suspects, verdicts, charts, advice, hints, answers and summary are compared with a plain model.
+- That the screen doesn't give the fault away. For one radio with each choice of stages, jobs with different faults look the same, colors included, for as long as their readings agree. That's tried with the coach too, which is given only the radio and the readings.
 
 ## What's checked at run time
-- That a job number is in range, that a radio has at most seven stages, that a job's fault is one that its radio can have, and that no test is taken once a job is over.
+- That a job number is in range, that a radio has at most seven stages, that a job's fault is one that its radio can have, that no test is taken once a job is over, and that only a finished job is retried, without the swap that cured it.
