@@ -1,7 +1,7 @@
 # Notes
 
 ## Open questions
-None.
+- What should `p` do with a valve that the kept steps have already ruled out? The ticket lets me name any valve, but a fault there would contradict a kept reading, against rules 1 and 2. For now it starts no retry, says why and leaves the question open. For the same reason, if the kept steps rule out just one of dead and shorted, the other is always planted, though the ticket makes each as likely. From the opening page or the summary, any valve can be named.
 
 ## Rules that must always hold
 1. The fault is fixed before my first test, and every reading agrees with it. A retry's fault is fixed before my first new test, and every reading, kept or new, agrees with it.
@@ -15,6 +15,8 @@ None.
 9. A swap is never called well chosen while another valve was under suspicion.
 10. The coach knows only my readings. What it shows is the same whichever suspect is the real fault, and agrees with the replay afterward.
 11. Asking the coach never costs bench time or changes the job.
+12. A retry that `p` starts has its fault in the valve that I named.
+13. Until that retry is over, nothing but its readings gives my choice away.
 
 ## The owner's decisions
 - A different action's key closes an open measure, inject or replace question and opens no other, since nobody can tell a slip from a change of mind. In practice, `h` and `v` count as actions' keys, and the question that `v` opens is closed in the same way. In an ordinary job they're just wrong keys.
@@ -25,14 +27,16 @@ None.
 - `q` quits at once, without asking.
 
 ## Other rules
-- Every one of a radio's faults is equally likely to be the hidden one.
+- In a new job, every one of the radio's faults is equally likely to be the hidden one.
 - Only a console's valves can short, and only those in its signal stages.
 - A new valve is always good, and no action causes a second fault.
 - In an ordinary job, the suspects aren't shown until it's over. In practice, the coach leaves when it's over.
-- A retry's fault is drawn from the suspects that the kept steps leave, all equally likely, the old one included.
+- A retry's fault is drawn from the suspects that the kept steps leave, all equally likely, the old one included. With `p`, it's drawn from those of them that are in the named valve, and the choice is for that one retry alone.
+- The question that `p` opens lists the valves that can take the fault. Those are the suspects before the page's step, and not the ones that the page shows as left after it.
 - A retry's summary counts the kept steps in my time, steps and waste, and in the old hand's time.
 - In practice, the newest reading stays at the foot of the notebook while the rest scroll. Where there's no room, the coach takes the place of the price list and its key to the signs.
-- In a replay, a question or its answer takes the place of the page's charts or text. While the question is open, Backspace cancels it, the other keys that turn the page still do, and `t`, `n`, `q`, `?` and the bench's keys are just wrong keys.
+- In a replay, a question or its answer takes the place of the page's charts or text. While the question is open, Backspace cancels it, the other keys that turn the page still do, and `t`, `n`, `q`, `?`, the other question's key and the bench's keys are just wrong keys.
+- A step page's key line leaves out End where the terminal is too narrow for it. The key still works.
 - Counts and times have commas, on every screen. Job numbers don't.
 - A repeated test or swap is allowed, and is charged again.
 - A repair is called lucky if another valve was still under suspicion.
