@@ -3,7 +3,7 @@ import random
 import ./catalog { JobNumber }
 import ./deduction { suspects_after }
 import ./job { Job, Step, bench_minutes }
-import ./radio { Block, Radio, Test, minutes_for }
+import ./radio { Block, Fault, Radio, Test, minutes_for }
 import ./words { block_named, is_key_for }
 
 pub table Action | key: Char | question: Str {
@@ -76,14 +76,26 @@ pub fn Bench.retry(self, kept: Size, edit rng: random.Rng) -> Bench {
     @job.radio.reading(result.job.hidden_fault(), step.test) == step.reading
   }
 
-  steps = @job.steps[..kept]
-  suspects = suspects_after(@job.radio, steps)
-  fault = suspects[rng.below(suspects.size)]
+  suspects = suspects_after(@job.radio, @job.steps[..kept])
+  @retry_with(suspects[rng.below(suspects.size)], kept)
+}
+
+// The same, but with the fault in this block's valve. There's no such retry if the kept steps rule
+// that valve out, since their readings would then be false.
+pub fn Bench.plant(self, kept: Size, block: Block, edit rng: random.Rng) -> Bench? {
+  require @job.is_over(), kept == 0 or kept < @job.steps.size
+
+  suspects = suspects_after(@job.radio, @job.steps[..kept])
+  fault = try rng.choice(suspects.filter(suspect => suspect.block() == block))
+  @retry_with(fault, kept)
+}
+
+fn Bench.retry_with(self, fault: Fault, kept: Size) -> Bench {
   Bench {
     number: @number,
     model: @model,
     mode: :retry(kept),
-    job: Job.resume(@job.radio, fault, steps),
+    job: Job.resume(@job.radio, fault, @job.steps[..kept]),
   }
 }
 

@@ -1,4 +1,4 @@
-import ./radio { Fault, Stage }
+import ./radio { Stage }
 import ./samples { all_radios }
 
 // Job 30000 has seven stages, A to G. Its fault is that valve D is dead.
@@ -70,4 +70,35 @@ test "a retry hides each suspect about equally often, the old fault included" {
   // 500, give or take 21.
   expect nine.size == 9 and nine.values().all(count => 430 <= count <= 570)
   expect retried_faults(typed("mbrd"), 0, 500).size == 18
+}
+
+// How often each fault is hidden, in this many tries at planting one in the valve with this letter.
+fn planted_faults(bench: Bench, kept: Size, key: Char, tries: Size) -> Map<Fault, Int> {
+  block = block_named(bench.job.radio, key) else panic("the set has that valve")
+  var rng = random.new(1), counts = Map<Fault, Int>()
+  for _ in 0..tries {
+    var retry = bench.plant(kept, block, edit rng) else continue
+    for answer in "sy".chars { retry.press(answer) }
+    counts.increment(retry.job.revealed_fault() else panic("it was given up"))
+  }
+
+  counts
+}
+
+test "a planted valve is dead or shorted about equally often" {
+  counts = planted_faults(typed("mamdrd"), 1, 'c', 2000)
+  expect Set.of(counts.keys()) == Set.of([Fault.dead(:stage(:first_if)), Fault.shorted(:first_if)])
+  expect counts.values().sum() == 2000
+  expect counts.values().all(count => 930 <= count <= 1070)  // 1,000, give or take 22.
+}
+
+test "only a fault that fits the kept readings is planted" {
+  // A short in E would have made the signal at C faint.
+  expect planted_faults(typed("mcmdrd"), 1, 'e', 50)
+    == Map.of_pairs([(Fault.dead(:stage(:detector)), 50)])
+
+  // The clear signal came through B, and a new valve in A didn't help.
+  expect planted_faults(typed("mcmdrd"), 1, 'b', 50).is_empty()
+  expect planted_faults(typed("rard"), 1, 'a', 50).is_empty()
+  expect planted_faults(typed("rard"), 0, 'a', 50).size == 2
 }
