@@ -4,20 +4,30 @@ import random
 import extra/term_ui as ui
 import ./bench { Bench, valve_key }
 import ./coach_view { suspects_line, verdict_line }
+import ./deduction { suspects_after }
 import ./diagram { Mark }
 import ./job { Step, bench_minutes }
 import ./radio { Block, Fault, Radio, Test }
 import ./replay { Review }
 import ./widgets { bold, is_letter_pressed, styled }
-import ./words { block_named, fault_text, letter, minutes_text, reading_text, test_text }
+import ./words { block_named, fault_text, letter, letters, minutes_text, reading_text, test_text }
+
+// The questions that a valve's letter answers, and the keys that open them.
+table Question | key: Char {
+  valve        | valve_key
+  plant        | 'p'
+}
+
+// On a narrower screen, a step page's key line has no room for End.
+const columns_for_end = 88
 
 pub type Replay {
   bench: Bench,
   fault: Fault,
   reviews: Frozen<List<Review>>,
   page: Size = 0,
-  // Whether the question about a valve is open, and its last key if that was a wrong one.
-  pub readonly is_asking: Bool = false,
+  // The question that's open, and its last key if that was a wrong one.
+  question: Question? = none,
   mistyped: Char? = none,
   asked_about: Block? = none,
 }
@@ -28,18 +38,26 @@ pub fn Replay.of(bench: Bench) -> Replay? {
   Replay { bench, fault, reviews: Frozen.of(replay.review(bench.job)) }
 }
 
+pub fn Replay.is_asking(self) -> Bool { @question is not none }
+
 fn Replay.summary_page(self) -> Size { @reviews.value.size + 1 }
 
 // The steps up to and including this page's.
 fn Replay.steps(self) -> [Step] { @bench.job.steps.first_items(@page) }
 
-// Puts the radio back on the bench, just before this page's step if it has one.
-pub fn Replay.retry(self, edit rng: random.Rng) -> Bench {
-  @bench.retry(if 0 < @page < @summary_page() { @page - 1 } else { 0 }, edit rng)
+fn Replay.is_on_step(self) -> Bool { 0 < @page < @summary_page() }
+
+// A retry keeps the steps before this page's, if it has one.
+fn Replay.kept(self) -> Size {
+  if @is_on_step() { @page - 1 } else { 0 }
 }
 
-pub fn show(edit state: Replay) {
-  handle_keys(edit state)
+pub fn Replay.retry(self, edit rng: random.Rng) -> Bench { @bench.retry(@kept(), edit rng) }
+
+// Returns the retry to go to, if a key has planted a fault.
+pub fn show(edit state: Replay, columns: Size, edit rng: random.Rng) -> Bench? {
+  handle_page_keys(edit state, columns)
+  if handle_question_keys(edit state, edit rng) is some(retry) { return retry }
 
   steps = state.steps()
   widgets.header(state.bench, "Replay, at {minutes_text(bench_minutes(steps))}")
@@ -52,18 +70,22 @@ pub fn show(edit state: Replay) {
   } else {
     step_page(state)
   }
+
+  none
 }
 
-fn handle_keys(edit state: Replay) {
+fn handle_page_keys(edit state: Replay, columns: Size) {
   // This comes first, so that Backspace cancels the question and doesn't turn the page.
-  if state.is_asking and widgets.is_cancel_pressed() { state.close_question() }
+  if state.is_asking() and widgets.is_cancel_pressed() { state.close_question() }
 
   if state.page < state.summary_page() {
     if ui.is_pressed(:right, help: "next") or ui.is_pressed(:enter) or ui.is_pressed(:char(' ')) {
       state.turn_to(state.page + 1)
     }
 
-    if ui.is_pressed(:end, help: "summary") { state.turn_to(state.summary_page()) }
+    is_crowded = state.is_on_step() and not state.is_asking() and columns < columns_for_end
+    help = if is_crowded { "" } else { "summary" }
+    if ui.is_pressed(:end, help: help) { state.turn_to(state.summary_page()) }
   }
 
   if state.page > 0 {
@@ -75,13 +97,21 @@ fn handle_keys(edit state: Replay) {
     help = if state.page == state.summary_page() { "start" } else { "" }
     if ui.is_pressed(:home, help: help) { state.turn_to(0) }
   }
+}
 
-  if state.is_asking {
-    widgets.on_typed(key => state.answer_question(key))
+fn handle_question_keys(edit state: Replay, edit rng: random.Rng) -> Bench? {
+  var retry: Bench? = none
+  if state.is_asking() {
+    widgets.on_typed(key => { retry = state.answer_question(key, edit rng) })
   } else {
-    if is_letter_pressed(valve_key, help: "valve") { state.is_asking = true }
+    for question in Question.all {
+      if is_letter_pressed(question.key, help: question.name) { state.question = question }
+    }
+
     if ui.is_pressed(:escape) { state.asked_about = none }
   }
+
+  retry
 }
 
 fn Replay.turn_to(edit self, page: Size) {
@@ -91,17 +121,29 @@ fn Replay.turn_to(edit self, page: Size) {
 }
 
 fn Replay.close_question(edit self) {
-  @is_asking = false
+  @question = none
   @mistyped = none
 }
 
-fn Replay.answer_question(edit self, key: Char) {
+// Returns the retry that this key starts, if it does.
+fn Replay.answer_question(edit self, key: Char, edit rng: random.Rng) -> Bench? {
+  question = try @question
   if block_named(@bench.job.radio, key) is some(block) {
-    @asked_about = block
-    @close_question()
+    match question {
+      :valve => {
+        @asked_about = block
+        @close_question()
+      }
+      :plant => {
+        if @bench.plant(@kept(), block, edit rng) is some(retry) { return retry }
+        @mistyped = key
+      }
+    }
   } else {
-    @mistyped = if key.lower_ascii() == valve_key { none } else { key }
+    @mistyped = if key.lower_ascii() == question.key { none } else { key }
   }
+
+  none
 }
 
 fn Replay.mark(self, block: Block) -> Mark {
@@ -117,17 +159,34 @@ fn Replay.mark(self, block: Block) -> Mark {
 
 fn page(title: Str, children: fn()) { ui.panel(title, height: :fill, padding: (1, 0), children) }
 
-// Shows the question about a valve, and its answer, in place of the rest of a page.
+// Shows the open question, and the answer about a valve, in place of the rest of a page.
 fn valve_or(state: Replay, rest: fn()) {
   radio = state.bench.job.radio
-  if not state.is_asking and state.asked_about is none { return rest() }
+  if not state.is_asking() and state.asked_about is none { return rest() }
 
   ui.label("")
   if state.asked_about is some(block) { coach_view.answer(radio, state.steps(), block) }
-  if state.is_asking {
-    complaint = state.mistyped.map(key => words.no_such_block_text(key)) else ""
-    ui.styled_text(widgets.question_runs(coach_view.valve_question(radio), complaint), wraps: false)
+  text = match state.question {
+    some(:valve) => coach_view.valve_question(radio)
+    some(:plant) => plant_question(radio, state.bench.job.steps[..state.kept()])
+    none => return
   }
+
+  ui.styled_text(widgets.question_runs(text, complaint(state)), wraps: false)
+}
+
+fn plant_question(radio: Radio, kept: [Step]) -> Text {
+  suspects = suspects_after(radio, kept)
+  valves = radio.blocks().filter(block => suspects.any(fault => fault.block() == block))
+  "Plant the fault in which valve? ({letters(radio, valves)})"
+}
+
+// A valve's letter is wrong only if the fault can't be planted there.
+fn complaint(state: Replay) -> Text {
+  radio = state.bench.job.radio
+  key = state.mistyped else return ""
+  block = block_named(radio, key) else return words.no_such_block_text(key)
+  "Kept steps rule out {letter(radio, block)}."
 }
 
 fn start_page(state: Replay) {

@@ -209,7 +209,7 @@ test "v answers on every page, from the steps up to and including it" {
 test "turning the page clears the question or its answer" {
   turn = each(right, left, end, "\x1b[H", "\r", " ")
   var player = Player.new(30_000), asker = Player.new(30_000)
-  expect asker.type_keys("mcmdrd\r\r" + each("v", "vk", "ve", "vev") + turn)
+  expect asker.type_keys("mcmdrd\r\r" + each("v", "vk", "ve", "vev", "p", "pk", "vep") + turn)
     == player.type_keys("mcmdrd\r\r" + turn)
 }
 

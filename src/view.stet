@@ -37,7 +37,7 @@ pub fn show(edit app: App) {
       ui.text("Find the Dead Stage needs {min_columns} columns and {min_rows} rows.")
       quit_key()
     } else {
-      if show_screen(edit app) is some(next) { app.screen = next }
+      if show_screen(edit app, columns) is some(next) { app.screen = next }
       if app.shows_help and help_view.show(columns, rows) { app.shows_help = false }
     }
 
@@ -46,7 +46,7 @@ pub fn show(edit app: App) {
 }
 
 // Returns the screen to go to, if a key asks for one.
-fn show_screen(edit app: App) -> Screen? {
+fn show_screen(edit app: App, columns: Size) -> Screen? {
   match edit app.screen {
     :menu => {
       if menu_view.show(edit app.is_practice) is some(level) {
@@ -69,8 +69,11 @@ fn show_screen(edit app: App) -> Screen? {
       bench_view.handle_typing(edit bench)
     }
     :replay(replay) => {
-      replay_view.show(edit replay)
-      if not replay.is_asking {
+      if replay_view.show(edit replay, columns, edit app.rng) is some(retry) {
+        return :bench(retry)
+      }
+
+      if not replay.is_asking() {
         if is_letter_pressed('t', help: "retry") { return :bench(replay.retry(edit app.rng)) }
         if asks_for_new_job() { return :menu }
         common_keys(edit app.shows_help)

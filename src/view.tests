@@ -54,6 +54,7 @@ test "on every screen, a capital does what its small letter does" {
     "3sy\r",
     "3sy\r?",
     "3sy\rv",
+    "3sy\rp",
     "p3",
     "p3m",
     "p3v",
@@ -127,7 +128,7 @@ test "t puts the radio back on the bench, as practice, just before the page's st
   var player = Player.new(30_000)
   page = player.type_keys("mcmdrd\r" + right.repeat(2))
   expect page.lines()[23]
-    == "right next  end summary  left back  v valve  t retry  n new job  ? help  q quit"
+    == "right next  left back  v valve  p plant  t retry  n new job  ? help  q quit"
 
   screen = player.type_keys(each("t", "T"))
   for text in [
@@ -153,10 +154,35 @@ test "t keeps no steps on the opening page, the first step or the summary" {
   }
 }
 
+test "every page's key line shows p, and leaves out End only where there's no room" {
+  columns = each(80, 87, 88, 120)
+  var player = Player.new(30_000)
+  player.session.resize((columns, 24))
+  common = "v valve  p plant  t retry  n new job  ? help  q quit"
+  expect player.type_keys("mcrd\r").lines()[23] == "right next  end summary  {common}"
+  for _ in 0..2 {
+    expect player.type_keys(right).lines()[23]
+      == "right next  {if columns >= 88 { "end summary  " } else { "" }}left back  {common}"
+  }
+
+  expect player.type_keys(each("v", "p")).lines()[23]
+    == "escape cancel  right next  end summary  left back"
+  expect player.type_keys("\x7f" + end).lines()[23] == "left back  home start  {common}"
+}
+
+test "at the bench, p is a wrong key" {
+  var player = Player.new(30_000, is_practice: each(false, true))
+  before = player.type_keys("").lines()[..22].join("\n")
+  for key in ["p", "d"] {
+    screen = player.type_keys(key)
+    expect screen.starts_with(before) and screen.contains("What next? Press m, i or r first")
+  }
+}
+
 test "a retry leaves the menu's setting as it was" {
   (toggle, setting) = each(("", "Practice is off"), ("p", "Practice is on"))
   var player = Player.new(none)
-  expect player.type_keys("{toggle}1sy\rt").starts_with(" Retry · Job 1")
+  expect player.type_keys("{toggle}1sy\r" + each("t", "pa")).starts_with(" Retry · Job 1")
   expect player.type_keys("syn").contains(setting)
 }
 
