@@ -11,8 +11,8 @@ const topics: List<(Text, Text)> = [
   ),
   (
     "The fault",
-    "One valve is at fault. A dead valve passes nothing, and a stage with no power passes nothing"
-      + " either. In a console, a stage's valve may be shorted instead. That passes nothing too, and"
+    "One valve is at fault. A dead valve passes nothing, and nor does a stage with no"
+      + " power. In a console, a stage's valve may be shorted instead. That passes nothing too, and"
       + " drags its supply low, so the other stages on that rail only pass a faint signal.",
   ),
   (
@@ -33,7 +33,8 @@ const topics: List<(Text, Text)> = [
   (
     "Retry",
     "In a replay, t puts the set back on the bench, as practice, just before that page's step, or"
-      + " else at the start. A fault is hidden afresh among the suspects at that point.",
+      + " else at the start. A fault is hidden afresh among the suspects at that point. p and a"
+      + " letter does the same, but plants the fault in that valve, if it's a suspect then.",
   ),
 ]
 

@@ -195,4 +195,7 @@ test "the help explains the keys for practice, and all of it is in view" {
   }
 
   expect help.contains("among the suspects at that point.") and not help.contains("…")
+  expect help.contains(
+    "p and a letter does the same, but plants the fault in that valve, if it's a suspect then."
+  )
 }
