@@ -4,7 +4,7 @@ import ./catalog { JobNumber, Order, order }
 import ./player { Player, keys_for, unwrapped }
 import ./radio { Block, Fault, Radio, Test }
 import ./samples { all_tests }
-import ./words { fault_text, letter, reading_text, suspects_text, test_text }
+import ./words { fault_text, letter, letters, reading_text, suspects_text, test_text }
 
 fn price(test: Test) -> Int {
   if test is :replace(_) { 10 } else if test is :measure(:supply(_) | :rectifier) { 2 } else { 3 }
@@ -406,11 +406,49 @@ test "a retry agrees with the fault that it had before its first new test" (
   // A twin with the same seed gives up at once, to learn the new fault.
   job = Order { ..original, fault: fault_after(original, seed, keys) }
   expect left_after(original, kept).has(job.fault)
+  check_retry(job, seed, keys, kept, choices)
+}
 
-  var player = Player.new(number, seed: seed), taken = copy kept
+// Plays the retry that these keys start, through to its summary. `job` has the retry's fault.
+fn check_retry(job: Order, seed: Int, keys: Str, kept: [Test], choices: [(u8, u8)]) {
+  var player = Player.new(job.number, seed: seed), taken = copy kept
   _ = player.type_keys(keys)
   check_practice(edit player, job, edit taken, choices)
   taken.push(:replace(job.fault.block()))
   expect player.type_keys("r{letter(job.radio, job.fault.block())}").contains("It plays!")
   check_replay(edit player, job, taken, kept)
+}
+
+test "p offers just the valves that the kept steps leave, and plants the one that's named" (
+  number: JobNumber,
+  seed: Int,
+  first_try: [u8; 4],
+  page: u8,
+  valve: u8,
+  choices: [(u8, u8); 1],
+) {
+  set_time_limit(120s)
+  original = order(number)
+  radio = original.radio
+  harmless = all_tests(radio).filter(test => test != :replace(original.fault.block()))
+  tests = first_try.map(choice => harmless[choice % harmless.size])
+  position = page % (tests.size + 2)  // The opening page and the summary keep no steps.
+  kept = tests[..if 1 <= position <= tests.size { position - 1 } else { 0 }]
+  keys = tests.map(test => keys_for(radio, test)).join("") + "sy\r{"\r".repeat(position)}p"
+
+  suspects = left_after(original, kept)
+  offered = radio.blocks().filter(block => suspects.any(fault => fault.block() == block))
+  question = "Plant the fault in which valve? ({letters(radio, offered)})"
+  var player = Player.new(number, seed: seed)
+  expect rows(player.type_keys(keys)).has(question)
+  for block in radio.blocks().filter(block => not offered.has(block)) {
+    key = letter(radio, block)
+    expect rows(player.type_keys("{key}")).has("{question} Kept steps rule out {key}.")
+  }
+
+  named = offered[valve % offered.size]
+  planting = "{keys}{letter(radio, named)}"
+  job = Order { ..original, fault: fault_after(original, seed, planting) }
+  expect job.fault.block() == named and suspects.has(job.fault)
+  check_retry(job, seed, planting, kept, choices)
 }

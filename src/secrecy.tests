@@ -130,3 +130,25 @@ test "a retry looks the same whichever fault it hides" {
 
   expect endings.size == 4
 }
+
+test "a planted retry looks like t's, whichever valve was named" {
+  set_time_limit(120s)
+  job = order(30_000)
+
+  // The keys to a page, the valves that can be named there, and a test that they all read alike.
+  (page, valves, test) = each(
+    ("mcmdrd\r\r\r", "defg", "mg"),
+    ("mamdrd\r\r\rvd", "bcdefgxy", "mw"),
+    ("mcrd\r\r\r\r", "abcdefgwxyz", "mg"),
+  )
+
+  // Nor may a slip in the question show, or a letter that bounces.
+  var seen = Map<Int, Look>()
+  for start in [Text("t")] + valves.chars.map(key => "pk{key}") {
+    var player = Player.new(job.number)
+    for at, keys in [page + start, start[start.size - 1..], "h", "vd", "vy", "??", test, "h"] {
+      look = look_after(edit player, job, keys)
+      expect seen.get_or_insert(at, look) == look
+    }
+  }
+}
