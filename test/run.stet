@@ -55,6 +55,18 @@ fn main() {
   terminal.add("sy\r\x1b[F".bytes)
   wait_for(terminal, edit screen, "takes over after the 999 kept steps")
 
+  // Plant a fault for another long job, and then a different one before its last step.
+  terminal.add("pa".bytes)
+  wait_for(terminal, edit screen, "Bench time 0 min")
+  for _ in 0..10 { terminal.add("mw".repeat(100).bytes) }
+  wait_for(terminal, edit screen, "Bench time 2,000 min")
+  terminal.add("sy\r\x1b[F\x1b[Dpw".bytes)
+  wait_for(terminal, edit screen, "Kept steps rule out W.")
+  terminal.add("y".bytes)
+  wait_for(terminal, edit screen, "Bench time 1,998 min")
+  terminal.add("ry".bytes)
+  wait_for(terminal, edit screen, "It plays! The fault: valve Y")
+
   terminal.add("np1h".bytes)
   wait_for(terminal, edit screen, "Practice")
   wait_for(terminal, edit screen, "Hint: ")
