@@ -64,12 +64,27 @@ pub fn Bench.new(number: JobNumber, is_practice: Bool = false) -> Bench {
   Bench { number, model: order.model, mode, job: Job.new(order.radio, order.fault) }
 }
 
+// Whether this is a fresh retry of `earlier`. That settles all of it but the fault, so nothing else
+// in it can show how the fault was chosen.
+pub spec fn Bench.is_retry_of(self, earlier: Bench, kept: Size) -> Bool {
+  identical(self, Bench {
+    number: earlier.number,
+    model: earlier.model,
+    mode: :retry(kept),
+    job: @job,
+  })
+    and identical(@job.radio, earlier.job.radio)
+    and @job.steps == earlier.job.steps[..kept]
+    and not @job.is_over()
+}
+
 // Puts the same radio back on the bench, with its first `kept` steps and a fault hidden afresh.
 pub fn Bench.retry(self, kept: Size, edit rng: random.Rng) -> Bench {
   require @job.is_over(), kept == 0 or kept < @job.steps.size
   claim result.number == @number and identical(result.job.radio, @job.radio)
   claim result.job.steps == @job.steps[..kept] and result.mode == :retry(kept)
   claim result.has_coach() and result.prompt is :next_action and result.request is none
+  claim result.is_retry_of(self, kept)
 
   // The new fault would have given every reading that's kept.
   claim every step in @job.steps[..kept] {
@@ -84,6 +99,18 @@ pub fn Bench.retry(self, kept: Size, edit rng: random.Rng) -> Bench {
 // that valve out, since their readings would then be false.
 pub fn Bench.plant(self, kept: Size, block: Block, edit rng: random.Rng) -> Bench? {
   require @job.is_over(), kept == 0 or kept < @job.steps.size
+  claim (result is not none)
+    == suspects_after(@job.radio, @job.steps[..kept]).any(suspect => suspect.block() == block)
+  claim if result is some(retry) {
+    retry.job.hidden_fault().block() == block and retry.is_retry_of(self, kept)
+  }
+
+  // No choice of valve can make a kept reading false.
+  claim if result is some(retry) {
+    every step in @job.steps[..kept] {
+      @job.radio.reading(retry.job.hidden_fault(), step.test) == step.reading
+    }
+  }
 
   suspects = suspects_after(@job.radio, @job.steps[..kept])
   fault = try rng.choice(suspects.filter(suspect => suspect.block() == block))

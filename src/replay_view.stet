@@ -31,6 +31,7 @@ pub type Replay {
   mistyped: Char? = none,
   asked_about: Block? = none,
 }
+  claim @reviews.value.size == @bench.job.steps.size
 
 // There's no replay until the job is over.
 pub fn Replay.of(bench: Bench) -> Replay? {
@@ -127,6 +128,20 @@ fn Replay.close_question(edit self) {
 
 // Returns the retry that this key starts, if it does.
 fn Replay.answer_question(edit self, key: Char, edit rng: random.Rng) -> Bench? {
+  // Only a valve's letter, in answer to p, starts one, and the fault is in that valve.
+  claim if result is some(retry) {
+    old @question == :plant
+      and words.is_key_for(@bench.job.radio, key, retry.job.hidden_fault().block())
+      and retry.is_retry_of(@bench, @kept())
+  }
+
+  // The letter of any valve that the kept steps leave under suspicion does start one.
+  claim every fault in suspects_after(@bench.job.radio, @bench.job.steps[..@kept()]) {
+    if old @question == :plant and words.is_key_for(@bench.job.radio, key, fault.block()) {
+      result is not none
+    }
+  }
+
   question = try @question
   if block_named(@bench.job.radio, key) is some(block) {
     match question {
