@@ -1,6 +1,6 @@
 # Find the Dead Stage
 
-A fault-finding trainer for the terminal. It invents a valve radio, draws it as connected blocks on shared power supplies, and hides one fault. You find it in as little bench time as you can. Then it replays the job, showing the suspects left at each step and a test that would have told you more. In practice, a coach helps as you go, and any step of a replay can be tried again.
+A fault-finding trainer for the terminal. It invents a valve radio, draws it as connected blocks on shared power supplies, and hides one fault. You find it in as little bench time as you can. Then it replays the job, showing the suspects left at each step and a test that would have told you more. In practice, a coach helps as you go, and any step of a replay can be tried again, with the fault in a valve of your choice if you like.
 
 ```
           ┌──────┐
@@ -40,6 +40,7 @@ tmp/main --practice  # start with practice on, with or without a job number
 | `s`, then `y` | Give up, and see the fault | |
 | Enter, then ← and → | Replay a finished job. Home and End go to its first page and its summary | |
 | `t` | In a replay, try again from just before that page's step | |
+| `p`, then a letter | In a replay, do the same with the fault planted in that valve | |
 | `n`, `?`, `q` | New job (once this one is over), help, quit | |
 
 Letters work in either case. For example, `mc`, `md` and `rd` mend job 30000 in 16 minutes.
@@ -59,6 +60,13 @@ A hint or an answer stays up until your next step, another hint or answer, or Es
 ### Trying again
 On a step's page of any replay, `t` puts the same radio back on the bench, as practice, just before that step. The earlier steps are kept, with their bench time. On the opening page or the summary, none are. A fault is hidden afresh, drawn evenly from the suspects at that point, so it may be the old one. A retry has its own replay, in whose summary the old hand takes over after the kept steps, and it can be retried in turn. The job's number still gives the original job.
 
+### Planting a fault
+On any page of any replay, `p` and a valve's letter start the retry that `t` would, but with the fault in that valve. It may be the one that was at fault before. If it can be either dead or shorted, each is as likely. You can then hand over the keyboard: the header, suspects, hints and answers are those that `t` would give, so only the readings tell which valve you named. The choice is for that one retry alone.
+
+The kept readings have to stay true. So the question lists just the valves that the kept steps leave under suspicion, and refuses any other, and a valve is never made dead or shorted if they've ruled that out. To choose among all the valves, press `p` on the opening page or the summary.
+
+Esc or Backspace cancels the question, turning the page closes it, and any other wrong key leaves it open. While `p`'s or `v`'s question is open, the other's key is just a wrong key.
+
 ## What's proved
 On the bench:
 - A job starts with its number's radio and fault, and a retry with the same radio, the kept steps and a fault that would have given all their readings. No key at the bench changes the radio or the fault, or takes back a step. Every reading is the one that the radio's model gives for that fault.
@@ -76,23 +84,28 @@ In the replay:
 - A wasted test is never well chosen, and following the advice never wastes a test or a good valve.
 - The old hand never goes on forever, and replaces the faulty valve and no other, and only once the readings have ruled out all the rest. In a retry, its steps come after the kept ones.
 
+Of planting a fault:
+- In answer to `p`, the letter of a valve that the kept steps leave under suspicion starts a retry, with its fault in that valve. No other letter starts one, and no answer to `v` does.
+- The planted fault would have given every kept reading.
+- Apart from its fault, that retry starts out the same as `t`'s, so nothing else in it records your choice.
+
 Of the coach:
 - `h`, `v` and the key that answers `v` never change the job or its time. An ordinary job's bench never has a hint, an answer or the question about a valve.
 - No key at the bench takes down a hint or an answer, unless it takes a step, asks for another or cancels with no question open. That it's hidden once you give up is only tested.
 - Its suspects are exactly the faults that fit your readings, each listed once. After any step, they and the verdict are the ones that the replay gives that step.
 - An answer covers just the faults that the valve can have. It calls one a suspect just when it fits your readings. Otherwise it names the earliest step that the fault disagrees with, and what the fault would have read.
 
-The proofs start at the keys that are passed to the bench, and stop at the values that are passed to the screens. They take the radio's model and the prices as given, and don't rule out a panic.
+The proofs start at the keys that are passed to the bench or to a replay's open question, and stop at the values that are passed to the screens. They take the radio's model and the prices as given, and don't rule out a panic.
 
 ## What's only tested
 - That the model's readings follow the wiring, that the diagram shows that wiring, and that the old hand needs at most six steps. These are tried on every radio that a job number can give.
 - That the old hand takes the most informative test each time, and that a hint and the step advised after giving up are the one that it would take.
 - That of tests that are as informative and as quick, a measurement is advised before an injection, and then the earlier letter.
 - Inventing the radios and their faults. All 30,000 jobs are pinned by fingerprints, and each kind of set's faults come up about equally often.
-- That a retry's suspects come up about equally often, which steps `t` keeps, and that the old hand then needs at most six more.
-- `v` in a replay: its keys, and which steps its answer goes by.
+- That a retry's suspects come up about equally often, as do dead and shorted in a planted valve, which steps `t` and `p` keep, and that the old hand then needs at most six more.
+- `v` and `p` in a replay: the keys that open and close their questions, which steps `v`'s answer goes by, and the valves that `p` lists.
 - The prices, which keys reach the bench, and all that's on the screen. Whole jobs are played by their keys, and the notebook, suspects, verdicts, charts, advice, hints, answers and summary are compared with a plain model.
-- That the screen doesn't give the fault away. For one radio with each choice of stages, jobs with different faults look the same, colors included, for as long as their readings agree. That's tried with the coach too, which is given only the radio and the readings.
+- That the screen doesn't give the fault away. For one radio with each choice of stages, jobs with different faults look the same, colors included, for as long as their readings agree. That's tried with the coach too, which is given only the radio and the readings. On three pages of one console's replays, a retry planted in each valve looks the same as `t`'s.
 
 ## What's checked at run time
 - That a job number is in range, that a radio has at most seven stages, that a job's fault is one that its radio can have, that no test is taken once a job is over, and that only a finished job is retried, without the swap that cured it.
