@@ -53,7 +53,10 @@ fn Replay.kept(self) -> Size {
   if @is_on_step() { @page - 1 } else { 0 }
 }
 
-pub fn Replay.retry(self, edit rng: random.Rng) -> Bench { @bench.retry(@kept(), edit rng) }
+pub fn Replay.retry(self, edit rng: random.Rng) -> Bench {
+  // allow(slow-guard): checking that the job is over takes less than copying its steps.
+  @bench.retry(@kept(), edit rng)
+}
 
 // Returns the retry to go to, if a key has planted a fault.
 pub fn show(edit state: Replay, columns: Size, edit rng: random.Rng) -> Bench? {
@@ -150,6 +153,7 @@ fn Replay.answer_question(edit self, key: Char, edit rng: random.Rng) -> Bench? 
         @close_question()
       }
       :plant => {
+        // allow(slow-guard): as in `retry`.
         if @bench.plant(@kept(), block, edit rng) is some(retry) { return retry }
         @mistyped = key
       }
