@@ -68,34 +68,34 @@ The kept readings have to stay true. So the question lists just the valves that 
 Esc or Backspace cancels the question, turning the page closes it, and any other wrong key leaves it open. While `p`'s or `v`'s question is open, the other's key is just a wrong key.
 
 ## What's proved
+These rules are proved of the code behind the screen. Passing your keys to that code, choosing which steps a retry keeps and drawing the screen are only tested, and so is keeping the fault off the screen. The proofs take the radio's model and the prices as given, and don't rule out a crash.
+
 On the bench:
 - A job starts with its number's radio and fault, and a retry with the same radio, the kept steps and a fault that would have given all their readings. No key at the bench changes the radio or the fault, or takes back a step. Every reading is the one that the radio's model gives for that fault.
-- With no question open, an action's key and then a block's letter take just that test, and are charged once, at that action's price. The exception is an injection into the rectifier or a supply, which is refused. Any other key is free, and canceling leaves no question open. An action's key is never taken for a block's letter.
+- With no question open, `m`, `i` or `r` and then a block's letter take just that test, and you're charged its price once. The exception is an injection into the rectifier or a supply, which is refused. Any other key is free, and canceling leaves no question open. An action's key is never taken for a block's letter.
 - While an action is waiting for its letter, a different action's key closes the question, and neither it nor the key after it is charged. Any other wrong key leaves the question open. In practice, `h` and `v` count as actions' keys, and `v`'s question follows the same rule.
-- Replacing the faulty valve cures the set, and nothing else does. Only that, or `s` and then `y`, ends the job, and it then stays over. The job reveals its fault just when it's over.
-- Any two faults of any radio can be told apart by a measurement or an injection. Whatever the fault, one of those rules out any other valve.
+- Replacing the faulty valve cures the set, and nothing else does. Only that, or `s` and then `y`, ends the job, and it then stays over. The fault is revealed then, and not before.
+- Any two faults of any radio can be told apart by a measurement or an injection. Whatever the fault, each good valve can be cleared by such a test, so you never have to guess.
 
 In the replay:
 - At each step, the suspects are exactly those of the radio's faults that fit your readings so far, each listed once. The real one is never crossed off.
 - A test is called wasted just when all the remaining suspects would have given the same reading, except that the swap that cures the set never is. That swap is called lucky just when another valve was still under suspicion.
-- A test's score is the number of different valves that it would leave under suspicion, added up over each suspect being the real fault. What it counts for the real one is the valves that the test then leaves. Each of its bars counts just the valves left after that reading.
-- If every suspect was in one valve, you're told to replace it, unless you did. Otherwise the best measurement or injection is called more informative, or as good and quicker, just when it leaves fewer valves on average than your test, or as few in less time, judged on the suspects that you had beforehand. "Well chosen" means that none does.
-- A swap is never well chosen while another valve was under suspicion. You're always shown the best measurement or injection beside it, and if that doesn't beat the swap, the advice is "Test before you swap".
+- A test is judged by how many valves it would leave under suspicion, with each suspect in turn as the real fault. Each bar of its chart counts the valves that one reading would leave, and the count for the reading that you got is what the test really left.
+- If every suspect was in one valve, you're told to replace it, unless you did. Otherwise your test is compared with the best measurement or injection, on the suspects that you had beforehand. That one is "More informative" just when it leaves fewer valves on average, and "As good, and quicker" just when it leaves as few in less time. "Well chosen" means that it does neither.
+- A swap is never well chosen while another valve was under suspicion. The best measurement or injection is advised instead, as "Test before you swap" if it doesn't beat the swap.
 - A wasted test is never well chosen, and following the advice never wastes a test or a good valve.
-- The old hand never goes on forever, and replaces the faulty valve and no other, and only once the readings have ruled out all the rest. In a retry, its steps come after the kept ones.
+- The old hand always finishes. It replaces only the faulty valve, and only once the readings have ruled out all the rest. In a retry, its steps come after the kept ones.
 
 Of planting a fault:
 - In answer to `p`, the letter of a valve that the kept steps leave under suspicion starts a retry, with its fault in that valve. No other letter starts one, and no answer to `v` does.
 - The planted fault would have given every kept reading.
-- Apart from its fault, that retry starts out the same as `t`'s, so nothing else in it records your choice.
+- Apart from its fault, that retry starts out the same as one from `t` that keeps the same steps.
 
 Of the coach:
 - `h`, `v` and the key that answers `v` never change the job or its time. An ordinary job's bench never has a hint, an answer or the question about a valve.
-- No key at the bench takes down a hint or an answer, unless it takes a step, asks for another or cancels with no question open. That it's hidden once you give up is only tested.
+- At the bench, a hint or an answer stays up until you take a step, ask for another or cancel with no question open. That it's hidden once you give up is only tested.
 - Its suspects are exactly the faults that fit your readings, each listed once. After any step, they and the verdict are the ones that the replay gives that step.
 - An answer covers just the faults that the valve can have. It calls one a suspect just when it fits your readings. Otherwise it names the earliest step that the fault disagrees with, and what the fault would have read.
-
-The proofs start at the keys that are passed to the bench or to a replay's open question, and stop at the values that are passed to the screens. They take the radio's model and the prices as given, and don't rule out a panic.
 
 ## What's only tested
 - That the model's readings follow the wiring, that the diagram shows that wiring, and that the old hand needs at most six steps. These are tried on every radio that a job number can give.
@@ -103,7 +103,7 @@ The proofs start at the keys that are passed to the bench or to a replay's open 
 - That of tests that are as informative and as quick, a measurement is advised before an injection, and then the earlier letter.
 - Inventing the radios and their faults. All 30,000 jobs are pinned by fingerprints, and each kind of set's faults come up about equally often.
 - That a retry's suspects come up about equally often, as do dead and shorted in a planted valve, which steps `t` and `p` keep, and that the old hand then needs at most six more.
-- `v` and `p` in a replay: the keys that open and close their questions, which steps `v`'s answer goes by, and the valves that `p` lists.
+- `v` and `p` in a replay: the keys that open and close their questions, which valve and which steps `v`'s answer goes by, and the valves that `p` lists.
 - The prices, which keys reach the bench, and all that's on the screen. Whole jobs are played by their keys, and the notebook, suspects, verdicts, charts, advice, hints, answers and summary are compared with a plain model.
 - That the screen doesn't give the fault away. For one radio with each choice of stages, jobs with different faults look the same, colors included, for as long as their readings agree. That's tried with the coach too, which is given only the radio and the readings. On three pages of one console's replays, a retry planted in each valve looks the same as `t`'s.
 
