@@ -1,0 +1,50 @@
+// Types s and y with a question open. Job 10000 hides Y dead, and job 30000 hides D dead.
+import ./player { Player }
+
+const nothing_done = "What next? That was another action's key, so nothing was done."
+
+test "s closes an action's question, so y then does nothing" {
+  (keys, yes) = each(("rs", "y"), ("ms", "y"), ("is", "y"), ("RS", "Y"))
+  var player = Player.new(30_000)
+  expect player.type_keys(keys).lines()[22] == nothing_done
+
+  screen = player.type_keys(yes)
+  for text in ["The customer says", "Bench time 0 min", "What next?"] {
+    expect screen.contains(text)
+  }
+
+  ending = player.type_keys("sy")
+  expect ending.contains("You gave up. The fault: valve D, in the second IF amplifier, was dead.")
+  expect ending.contains("Bench time 0 min")
+}
+
+test "r, s and y don't mend a set whose fault is in Y" {
+  var player = Player.new(10_000)
+  screen = player.type_keys("rsy")
+  expect screen.contains("What next?") and screen.contains("Bench time 0 min")
+
+  mended = player.type_keys("ry")
+  expect mended.contains("It plays!") and mended.contains("Bench time 10 min")
+}
+
+test "once s has closed a question, s and y give up" {
+  var player = Player.new(10_000)
+  screen = player.type_keys("rssy")
+  expect screen.contains("You gave up.") and screen.contains("Bench time 0 min")
+}
+
+test "s closes the question about a valve, and the hint stays up" {
+  var player = Player.new(30_000, is_practice: true)
+  expect player.type_keys("hvs").lines()[22] == nothing_done
+
+  screen = player.type_keys("y")
+  expect screen.contains("Hint: measure at B") and screen.contains("What next?")
+  expect not screen.contains("Valve Y")
+}
+
+test "in a replay, s is just a wrong key" {
+  (key, question) = each(("p", "Plant the fault in which valve?"), ("v", "Ask about which valve?"))
+  var player = Player.new(30_000)
+  expect player.type_keys("sy\r{key}s")
+    .contains("{question} (A B C D E F G W X Y Z) This set has no 's'.")
+}
