@@ -293,6 +293,17 @@ pub fn slip_is_free(take bench: Bench, meant: Action, slip: Char, letter: Char) 
   bench.job.steps == steps
 }
 
+// Typing s and then y takes no step, whatever question was open. Nothing calls this either.
+pub fn giving_up_is_free(take bench: Bench, key: Char, yes: Char) -> Bool {
+  require key is 's' | 'S', yes is 'y' | 'Y'
+  claim result
+
+  steps = bench.job.steps
+  bench.press(key)
+  bench.press(yes)
+  bench.job.steps == steps
+}
+
 pub fn Bench.cancel(edit self) {
   claim identical(@job, old @job)
 

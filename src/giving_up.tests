@@ -1,4 +1,5 @@
 // Types s and y with a question open. Job 10000 hides Y dead, and job 30000 hides D dead.
+import ./catalog { JobNumber }
 import ./player { Player }
 
 const nothing_done = "What next? That was another action's key, so nothing was done."
@@ -47,4 +48,29 @@ test "in a replay, s is just a wrong key" {
   var player = Player.new(30_000)
   expect player.type_keys("sy\r{key}s")
     .contains("{question} (A B C D E F G W X Y Z) This set has no 's'.")
+}
+
+// The bench time in the header.
+fn time_shown(screen: Str) -> Text {
+  screen.lines()[0].cut_text("Bench time").1 else panic("it isn't the bench")
+}
+
+// These take steps, ask the coach and make mistakes, but can't leave the bench.
+const earlier_keys = "mirshvabwxk"
+
+test "s and y cost no bench time, whatever was typed before them" (
+  number: JobNumber,
+  choices: [u8; 6],
+) {
+  set_time_limit(120s)
+  earlier = choices.map(choice => "{Char(earlier_keys[choice % earlier_keys.size])}").join("")
+  for (is_practice, start) in [(false, ""), (true, ""), (false, "sy\rt")] {
+    var player = Player.new(number, is_practice)
+    _ = player.type_keys(start + earlier)
+    for last_key in ["m", "i", "r", "v", "s", "h"] {
+      var twin = copy player
+      before = time_shown(twin.type_keys(last_key))
+      expect time_shown(twin.type_keys("sy")) == before
+    }
+  }
 }
