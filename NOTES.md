@@ -17,9 +17,10 @@
 11. Asking the coach never costs bench time or changes the job.
 12. A retry that `p` starts has its fault in the valve that I named.
 13. Until that retry is over, nothing but its readings gives my choice away.
+14. Typing `s` and then `y` never costs me bench time, whatever question was open.
 
 ## The owner's decisions
-- A different action's key closes an open measure, inject or replace question and opens no other, since nobody can tell a slip from a change of mind. In practice, `h` and `v` count as actions' keys, and the question that `v` opens is closed in the same way. In an ordinary job they're just wrong keys.
+- A different action's key closes an open measure, inject or replace question and opens no other, since nobody can tell a slip from a change of mind. In practice, `h` and `v` count as actions' keys, and the question that `v` opens is closed in the same way. In an ordinary job they're just wrong keys. `s` counts as an action's key in every job, but in a replay it's just a wrong key.
 - A guess is never praised. While two or more valves are under suspicion, the best measurement or injection is charted beside any swap. It's headed "Test before you swap" unless it's more informative, or as good and quicker. The summary calls a lucky repair a lucky guess.
 - A test is judged by the valves that it leaves. Suppose each remaining suspect in turn to be the real fault, all equally likely, and count the different valves still under suspicion after the test. The lower the average, the more informative the test. Bench time breaks ties, then measurements come before injections, and then the earlier letter. The replay's advice and charts, the step advised after giving up, the hint and the old hand all use this measure. The suspects are still faults, and decide what's wasted or useful.
 - Tests aren't scored by entropy.

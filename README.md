@@ -45,7 +45,7 @@ tmp/main --practice  # start with practice on, with or without a job number
 
 Letters work in either case. For example, `mc`, `md` and `rd` mend job 30000 in 16 minutes.
 
-While `m`, `i` or `r` is waiting for its letter, a different action's key closes the question and opens no other. That's free, and the prompt says that nothing was done, so `m` `r` `e` costs nothing. The same action's key again, or any other wrong key, leaves the question open.
+While `m`, `i` or `r` is waiting for its letter, a different action's key closes the question and opens no other. That's free, and the prompt says that nothing was done, so `m` `r` `e` costs nothing. `s` counts as an action's key, so `r` `s` `y` does nothing either, and `r` `s` `s` `y` gives up. The same action's key again, or any other wrong key, leaves the question open.
 
 The replay judges a test by how many valves it leaves under suspicion, on average over the suspects. A suspect is a fault, so a valve that may be either dead or shorted is two suspects, but one valve.
 
@@ -73,7 +73,8 @@ These rules are proved of the code behind the screen. Passing your keys to that 
 On the bench:
 - A job starts with its number's radio and fault, and a retry with the same radio, the kept steps and a fault that would have given all their readings. No key at the bench changes the radio or the fault, or takes back a step. Every reading is the one that the radio's model gives for that fault.
 - With no question open, `m`, `i` or `r` and then a block's letter take just that test, and you're charged its price once. The exception is an injection into the rectifier or a supply, which is refused. Any other key is free, and canceling leaves no question open. An action's key is never taken for a block's letter.
-- While an action is waiting for its letter, a different action's key closes the question, and neither it nor the key after it is charged. Any other wrong key leaves the question open. In practice, `h` and `v` count as actions' keys, and `v`'s question follows the same rule.
+- While an action is waiting for its letter, a different action's key closes the question, and neither it nor the key after it is charged. Any other wrong key leaves the question open. `s` counts as an action's key. So do `h` and `v` in practice, and `v`'s question follows the same rule.
+- `s` and then `y` never take a step, whatever question was open.
 - Replacing the faulty valve cures the set, and nothing else does. Only that, or `s` and then `y`, ends the job, and it then stays over. The fault is revealed then, and not before.
 - Any two faults of any radio can be told apart by a measurement or an injection. Whatever the fault, each good valve can be cleared by such a test, so you never have to guess.
 

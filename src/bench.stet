@@ -134,7 +134,7 @@ pub fn action_for(key: Char) -> Action? {
 
 // Whether this key counts as an action's, for the rule on slips.
 spec fn Bench.is_action_key(self, key: Char) -> Bool {
-  key is 'm' | 'M' | 'i' | 'I' | 'r' | 'R'
+  key is 'm' | 'M' | 'i' | 'I' | 'r' | 'R' | 's' | 'S'
     or (@mode is not :ordinary and key is 'h' | 'H' | 'v' | 'V')
 }
 
@@ -142,6 +142,7 @@ spec fn Bench.is_action_key(self, key: Char) -> Bool {
 // question.
 pub fn Bench.prompt_for(self, key: Char) -> Prompt? {
   if action_for(key) is some(action) { return Prompt.target(action) }
+  if key.lower_ascii() == give_up_key { return Prompt.give_up }
   if @mode is :ordinary { return none }
   if key.lower_ascii() == hint_key { return Prompt.next_action }
   if key.lower_ascii() == valve_key { Prompt.valve } else { none }
@@ -234,7 +235,7 @@ pub fn Bench.press(edit self, key: Char) {
   claim if old @prompt is :valve {
     (@prompt is :next_action)
       == (block_named(@job.radio, key) is not none
-        or key is 'm' | 'M' | 'i' | 'I' | 'r' | 'R' | 'h' | 'H')
+        or key is 'm' | 'M' | 'i' | 'I' | 'r' | 'R' | 's' | 'S' | 'h' | 'H')
   }
 
   // A hint or an answer stays up until the next step, or another hint or answer.
@@ -271,8 +272,6 @@ pub fn Bench.press(edit self, key: Char) {
       @prompt = wanted
       if lower == hint_key { @request = :hint }
     }
-  } else if @prompt is :next_action and lower == give_up_key {
-    @prompt = :give_up
   } else {
     @mistyped = key
   }
@@ -282,7 +281,7 @@ pub fn Bench.press(edit self, key: Char) {
 // Nothing calls this. It's a function because a claim can't press keys by itself.
 pub fn slip_is_free(take bench: Bench, meant: Action, slip: Char, letter: Char) -> Bool {
   require bench.prompt == :target(meant)
-  require slip is 'm' | 'M' | 'i' | 'I' | 'r' | 'R'
+  require slip is 'm' | 'M' | 'i' | 'I' | 'r' | 'R' | 's' | 'S'
     or (bench.has_coach() and slip is 'h' | 'H' | 'v' | 'V')
   require slip.lower_ascii() != meant.key
   claim result

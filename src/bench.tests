@@ -16,7 +16,7 @@ test "an action's key and a letter make a test, in either case" {
 }
 
 test "a mistyped key is free, and the question stays open" {
-  for keys in ["b", "mh", "ix", "iw", "r1", "ms", "mé"] {
+  for keys in ["b", "mh", "ix", "iw", "r1", "mk", "mé"] {
     expect tests_from(keys).is_empty() and typed(keys).mistyped == keys.chars.last()
   }
 

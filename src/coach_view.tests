@@ -144,7 +144,7 @@ test "a swap can rule a fault out, and only a console's valves are spoken of as 
 }
 
 test "a slip between v and another action's key gives no answer, and costs nothing" {
-  keys = each("mv", "vr", "mh", "vh", "IV", "vM")
+  keys = each("mv", "vr", "mh", "vh", "IV", "vM", "vs", "VS")
   expect practice_after(keys, job: 10_000).contains("What next? That was another action's key")
   expect practice_after("{keys}e", job: 10_000) == practice_after("e", job: 10_000)
 }
@@ -153,7 +153,7 @@ test "the question about a valve stays open after a wrong key, until it's cancel
   var player = Player.new(10_000, is_practice: true)
   start = player.type_keys("")
   expect player.type_keys("vz").contains("which valve? (A B C D E W X Y) This set has no 'z'.")
-  expect player.type_keys("vsq?").contains("which valve?") and not player.session.has_quit()
+  expect player.type_keys("vkq?").contains("which valve?") and not player.session.has_quit()
   expect player.type_keys(each("\x1b", "\x7f")) == start
 }
 

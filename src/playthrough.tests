@@ -289,8 +289,8 @@ test "a slip onto another action's key is free, whatever was meant and typed aro
     test = harmless[choice % harmless.size]
     keys = keys_for(job.radio, test)
     (action, target) = (keys[..1], keys[1..])
-    fumbles: List<Text> = ["", action, action.upper_ascii(), "k", "s", "q"]
-    slips = "miMIrR".char_list().filter(key => "{key.lower_ascii()}" != action)
+    fumbles: List<Text> = ["", action, action.upper_ascii(), "k", "q"]
+    slips = "miMIrRsS".char_list().filter(key => "{key.lower_ascii()}" != action)
 
     before = player.type_keys("").lines()[..22].join("\n")
     screen =
