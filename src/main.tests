@@ -2,6 +2,7 @@
 import sockets { FakeSignals }
 import system { FakeEnv, FakeLog, FakeStdin, FakeStdout }
 import unix { FakeTerminal }
+import extra/tui
 
 with Env = FakeEnv.new(),
   Log = FakeLog.new(),
@@ -44,4 +45,31 @@ test "--practice starts with practice on, with or without a job number" {
   Env.arguments = line.words().map(word => Text(word))
   Stdin.after(2s, "q")
   expect main() == 0 and Stdout.out.contains(shown) and Stdout.out.contains("Practice")
+}
+
+// What was on the screen just before the program put the terminal back.
+fn last_screen() -> Text {
+  var pane = tui.Pane.new(80, 24, 0)
+  _ = pane.push(Stdout.out.cut_bytes("\x1b[?1049l").0)
+  pane.frame(0).text()
+}
+
+test "the last piece of an arrow isn't charged, however late it is" {
+  run_as_written()
+
+  // A piece that's only a little late still makes a whole key.
+  (delay, prompt) = each(
+    (20ms, "Replace which valve?"),
+    (100ms, "What next?"),
+    (200ms, "What next?"),
+    (5s, "What next?"),
+  )
+  Env.arguments = ["30000"]
+  Stdin.after(1s, "r")
+  Stdin.after(2s, each("\x1b[", "\x1bO"))
+  Stdin.after(2s + delay, "D")
+  Stdin.after(10s, "\x03")
+  expect main() == 130
+  screen = last_screen()
+  for text in ["The customer says", "Bench time 0 min", prompt] { expect screen.contains(text) }
 }
