@@ -32,3 +32,65 @@ test "with no question open, a key that breaks off leaves a hint or an answer up
   before = player.type_keys(keys)
   expect before.contains(shown) and player.type_keys(each("\x1b[", "\x1bO")) == before
 }
+
+// Every question at the bench and in a replay, some of them with a hint or an answer behind them.
+const questions: List<Text> = [
+  "m", "i", "r", "s", "hr", "v", "vdv", "sy\rtr", "sy\rv", "sy\rp", "sy\rvdp", "mcsy\r\rp",
+  "mcsy\r\r\rp",
+]
+
+// Places where none is open.
+const pauses: List<Text> = ["", "k", "h", "vd", "rd", "sy\r", "sy\rvd"]
+
+// The ways that terminals send the four arrows, plain and with Ctrl.
+fn arrows() -> List<Text> {
+  ["\x1b[", "\x1bO", "\x1b[1;5", "\x1bO5"].flat_map(
+    front => "ABCD".chars.map(last => "{front}{last}")
+  )
+}
+
+// Home, Page Down, F2 in two forms, and a key that the program has no name for.
+const other_keys: List<Text> = ["\x1b[H", "\x1b[6~", "\x1bOQ", "\x1b[[B", "\x1b[E"]
+
+fn practice_after(keys: Str) -> Player {
+  var player = Player.new(30_000, is_practice: true)
+  _ = player.type_keys(keys)
+  player
+}
+
+// What would be on the screen after these pieces.
+fn screen_after(take player: Player, pieces: [Str]) -> Text {
+  for piece in pieces { _ = player.type_keys(piece) }
+  player.type_keys("")
+}
+
+test "wherever an arrow is split, it takes no step and starts no retry" {
+  set_time_limit(120s)
+  player = practice_after(each(questions + pauses))
+
+  // The header has the bench time, and says whether this is a retry.
+  header = Text(screen_after(player, []).lines()[0])
+  for arrow in arrows() {
+    for cut in 1..arrow.size {
+      screen = screen_after(player, [arrow[..cut], arrow[cut..]])
+      expect screen.lines()[0] == header
+    }
+  }
+}
+
+test "any key that breaks off does to a question what Esc does, and otherwise nothing" {
+  set_time_limit(120s)
+  keys = each(questions + pauses)
+  player = practice_after(keys)
+  expected = screen_after(player, [if questions.has(keys) { "\x1b" } else { "" }])
+  for key in arrows() + other_keys {
+    for cut in 2..key.size { expect screen_after(player, [key[..cut]]) == expected }
+  }
+}
+
+test "a whole key that has no use changes nothing, even with a question open" {
+  player = practice_after(each(questions))
+  for key in ["\x1b[1;5D", "\x1b[[B", "\x1bOQ", "\x1b[E", "\x1bOE", "\x1b[99~"] {
+    expect screen_after(player, [key]) == screen_after(player, [])
+  }
+}
