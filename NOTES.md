@@ -18,9 +18,11 @@
 12. A retry that `p` starts has its fault in the valve that I named.
 13. Until that retry is over, nothing but its readings gives my choice away.
 14. Typing `s` and then `y` never costs me bench time, whatever question was open.
+15. An arrow key, pressed by itself, never takes a step or plants a fault, even if it arrives in two pieces.
 
 ## The owner's decisions
 - A different action's key closes an open measure, inject or replace question and opens no other, since nobody can tell a slip from a change of mind. In practice, `h` and `v` count as actions' keys, and the question that `v` opens is closed in the same way. In an ordinary job they're just wrong keys. `s` counts as an action's key in every job, but in a replay it's just a wrong key.
+- A key that breaks off after Esc `[` or Esc `O` cancels any open question, as Esc does, at the bench or in a replay, since nobody can tell its late piece from a typed letter. With no question open, it does nothing.
 - A guess is never praised. While two or more valves are under suspicion, the best measurement or injection is charted beside any swap. It's headed "Test before you swap" unless it's more informative, or as good and quicker. The summary calls a lucky repair a lucky guess.
 - A test is judged by the valves that it leaves. Suppose each remaining suspect in turn to be the real fault, all equally likely, and count the different valves still under suspicion after the test. The lower the average, the more informative the test. Bench time breaks ties, then measurements come before injections, and then the earlier letter. The replay's advice and charts, the step advised after giving up, the hint and the old hand all use this measure. The suspects are still faults, and decide what's wasted or useful.
 - Tests aren't scored by entropy.
@@ -37,6 +39,7 @@
 - A retry's summary counts the kept steps in my time, steps and waste, and in the old hand's time.
 - In practice, the newest reading stays at the foot of the notebook while the rest scroll. Where there's no room, the coach takes the place of the price list and its key to the signs.
 - In a replay, a question or its answer takes the place of the page's charts or text. While the question is open, Backspace cancels it, the other keys that turn the page still do, and `t`, `n`, `q`, `?`, the other question's key and the bench's keys are just wrong keys.
+- A longer key, such as Ctrl-←, that breaks off further on than its Esc `[` or Esc `O` cancels a question too.
 - A step page's key line leaves out End where the terminal is too narrow for it. The key still works.
 - Counts and times have commas, on every screen. Job numbers don't.
 - A repeated test or swap is allowed, and is charged again.

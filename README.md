@@ -47,6 +47,8 @@ Letters work in either case. For example, `mc`, `md` and `rd` mend job 30000 in 
 
 While `m`, `i` or `r` is waiting for its letter, a different action's key closes the question and opens no other. That's free, and the prompt says that nothing was done, so `m` `r` `e` costs nothing. `s` counts as an action's key, so `r` `s` `y` does nothing either, and `r` `s` `s` `y` gives up. The same action's key again, or any other wrong key, leaves the question open.
 
+A slow link can deliver a key in two pieces. ← is sent as Esc, `[` and `D`, and nobody can tell a late `D` from a typed one. So a key that breaks off after Esc `[` or Esc `O` cancels any open question, as Esc does, at the bench or in a replay. With no question open, it does nothing. The late piece is still read as typing. An arrow's does no harm, but Home's `H` asks for a hint in practice, and F2's `Q` quits.
+
 The replay judges a test by how many valves it leaves under suspicion, on average over the suspects. A suspect is a fault, so a valve that may be either dead or shorted is two suspects, but one valve.
 
 ### Practice
@@ -105,6 +107,7 @@ Of the coach:
 - Inventing the radios and their faults. All 30,000 jobs are pinned by fingerprints, and each kind of set's faults come up about equally often.
 - That a retry's suspects come up about equally often, as do dead and shorted in a planted valve, which steps `t` and `p` keep, and that the old hand then needs at most six more.
 - `v` and `p` in a replay: the keys that open and close their questions, which valve and which steps `v`'s answer goes by, and the valves that `p` lists.
+- That a key that breaks off cancels an open question, and that a split arrow takes no step and plants no fault. Each arrow is split at every byte, at each kind of question.
 - The prices, which keys reach the bench, and all that's on the screen. Whole jobs are played by their keys, and the notebook, suspects, verdicts, charts, advice, hints, answers and summary are compared with a plain model.
 - That the screen doesn't give the fault away. For one radio with each choice of stages, jobs with different faults look the same, colors included, for as long as their readings agree. That's tried with the coach too, which is given only the radio and the readings. On three pages of one console's replays, a retry planted in each valve looks the same as `t`'s.
 

@@ -1,6 +1,6 @@
 // Parts that the bench and the replay both show.
 import extra/term_ui as ui
-import extra/tui { Frame, Run, Style }
+import extra/tui { Event, Frame, Run, Style }
 import ./bench { Bench }
 import ./catalog { level_of }
 
@@ -20,8 +20,30 @@ pub fn question_runs(question: Str, complaint: Str) -> List<Run> {
   [styled("{question} ", bold), styled(complaint, Style { color: :yellow })]
 }
 
+// A key that breaks off cancels too, or its late piece could be taken for the question's answer.
 pub fn is_cancel_pressed() -> Bool {
-  ui.is_pressed(:escape, help: "cancel") or ui.is_pressed(:backspace)
+  var has_broken_off = false
+  ui.on_event(event => {
+    has_broken_off = is_broken_off(event)
+    has_broken_off
+  })
+
+  has_broken_off or ui.is_pressed(:escape, help: "cancel") or ui.is_pressed(:backspace)
+}
+
+// Whether this is the front of a key, such as an arrow, whose last piece didn't come in time.
+fn is_broken_off(event: Event) -> Bool {
+  match event {
+    // Esc [ and Esc O are reported in this way, even though `uses_alt` is off.
+    :key(:char('[' | 'O'), :alt) => true
+    :unknown(bytes) => {
+      rest = bytes.strip_prefix("\x1b[") else bytes.strip_prefix("\x1bO") else return false
+
+      // Numbers never end a key, and nor does the second [ of the Linux console's F1 to F5.
+      rest.all(byte => byte is '0'..='9' | ';') or rest == "[".bytes
+    }
+    else => false
+  }
 }
 
 // Takes any character that no earlier shortcut has.
