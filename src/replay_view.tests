@@ -287,3 +287,33 @@ test "a retry agrees with a kept swap, has its own replay, and can be retried in
   expect seen.keys().sorted() == ["A dead", "B dead", "C dead", "C shorted"]
   expect replay_page("sy", 1, job: 30_054).contains("valve C, in the mixer, was shorted")
 }
+
+test "averages that differ, but would read alike, are both shown to two places" {
+  page = replay_page("rzmbsy", 2, job: 30_418)
+  expect page.contains("Your choice: measure at B              More informative: measure at C")
+  expect page.contains(
+    "Leaves 4.82 valves on average, 3 min   Leaves 4.76 valves on average, 3 min"
+  )
+  expect not page.contains("…")
+
+  other = replay_page("iaiesy", 2)
+  expect other.contains("Your choice: inject at E               More informative: measure at B")
+  expect other.contains(
+    "Leaves 4.94 valves on average, 3 min   Leaves 4.88 valves on average, 3 min"
+  )
+}
+
+test "every other average keeps one place" {
+  first = replay_page("rzmbsy", 1, job: 30_418)
+  expect first.contains("Leaves 9.5 valves") and first.contains("Leaves 5.2 valves")
+
+  equal = replay_page("mcmdry", 2, job: 10_000)
+  expect equal.contains("Your choice: measure at D              As good, and quicker: measure at Y")
+  expect equal.contains(
+    "Leaves 1.7 valves on average, 3 min    Leaves 1.7 valves on average, 2 min"
+  )
+
+  var player = Player.new(30_418, is_practice: true)
+  hint = player.type_keys("rzh")
+  expect hint.contains("Hint: measure at C") and hint.contains("Leaves 4.8 valves on average")
+}
