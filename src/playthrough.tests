@@ -50,7 +50,11 @@ fn half(screen: Str, left: Size) -> Text {
   single_spaced(text)
 }
 
-fn check_chart(chart: Str, radio: Radio, suspects: [Fault], test: Test) {
+fn average(radio: Radio, suspects: [Fault], test: Test) -> F64 {
+  F64(score(radio, suspects, test)) / F64(suspects.size)
+}
+
+fn check_chart(chart: Str, radio: Radio, suspects: [Fault], test: Test, places: Size = 1) {
   var squares = 0
   for reading, group in suspects.group_by(fault => radio.reading(fault, test)) {
     expect chart.contains("{reading_text(reading)} {"■".repeat(valves(group))} {valves(group)} ")
@@ -58,18 +62,24 @@ fn check_chart(chart: Str, radio: Radio, suspects: [Fault], test: Test) {
   }
 
   expect chart.count("■") == squares
-  average = F64(score(radio, suspects, test)) / F64(suspects.size)
-  expect chart.contains("Leaves {average.to_fixed(1)} valves on average, {price(test)} min")
+  figure = average(radio, suspects, test).to_fixed(places)
+  expect chart.contains("Leaves {figure} valves on average, {price(test)} min")
 }
 
-fn check_advice(advice: Str, job: Order, suspects: [Fault], chosen: Test) {
+// The average that a chart shows.
+fn figure_in(chart: Str) -> Text {
+  (chart.cut_text("Leaves ").1 else panic("it shows no average")).cut(' ').0
+}
+
+// Returns the test that should be charted beside the chosen one, if any.
+fn check_advice(advice: Str, job: Order, suspects: [Fault], chosen: Test) -> Test? {
   radio = job.radio
   faulty = job.fault.block()
   if suspects.all(fault => fault.block() == faulty) {
     expect advice.contains("Better: replace valve {letter(radio, faulty)}")
       == (chosen != :replace(faulty))
     expect not advice.contains("Well chosen")
-    return
+    return none
   }
 
   best = best_probe(radio, suspects)
@@ -90,8 +100,10 @@ fn check_advice(advice: Str, job: Order, suspects: [Fault], chosen: Test) {
     }
 
     expect advice.contains("{title}: {test_text(radio, best)}")
-    check_chart(advice, radio, suspects, best)
+    return best
   }
+
+  none
 }
 
 // What the replay and the coach both show of a step.
@@ -124,9 +136,18 @@ fn check_verdict(screen: Str, job: Order, before: [Fault], test: Test) {
 fn check_step(screen: Str, job: Order, before: [Fault], test: Test) {
   radio = job.radio
   check_verdict(screen, job, before, test)
-  expect half(screen, 0).contains("Your choice: {test_text(radio, test)}")
-  check_chart(half(screen, 0), radio, before, test)
-  check_advice(half(screen, 40), job, before, test)
+  (left, right) = (half(screen, 0), half(screen, 40))
+  expect left.contains("Your choice: {test_text(radio, test)}")
+  advised =
+    check_advice(right, job, before, test) else return check_chart(left, radio, before, test)
+
+  // Two charts show the same average only when their averages are equal.
+  (mine, theirs) = (average(radio, before, test), average(radio, before, advised))
+  expect (figure_in(left) == figure_in(right)) == (mine == theirs)
+
+  places = if mine != theirs and mine.to_fixed(1) == theirs.to_fixed(1) { 2 } else { 1 }
+  check_chart(left, radio, before, test, places)
+  check_chart(right, radio, before, advised, places)
 }
 
 fn check_latest_entry(screen: Str, job: Order, taken: [Test]) {
@@ -256,6 +277,28 @@ test "so do those of every swap, at a point where a guess is the most informativ
   stages = job.radio.stages()
   route: List<Test> = [:measure(:stage(stages[2])), :inject(stages[3]), :replace(:supply(:y))]
   check_job(job, route + [Test.replace(each(job.radio.blocks()))])
+}
+
+// Nor do they often reach a test that's almost as informative as the best.
+test "so do those of every second step that's within a tenth of a valve of the best" {
+  set_time_limit(120s)
+  var close_calls = 0
+  for number in 30_000..30_010 {
+    job = order(number)
+    possible = all_tests(job.radio)
+    for first in possible.filter(test => test != :replace(job.fault.block())) {
+      suspects = left_after(job, [first])
+      best = average(job.radio, suspects, best_probe(job.radio, suspects))
+      for second in possible {
+        if 0.0 < (average(job.radio, suspects, second) - best).abs() < 0.1 {
+          check_job(job, [first, second])
+          close_calls += 1
+        }
+      }
+    }
+  }
+
+  expect close_calls >= 20
 }
 
 // These cost nothing: Page Up, Page Down, the help, mistyped keys and changes of mind.
