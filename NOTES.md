@@ -19,6 +19,7 @@
 13. Until that retry is over, nothing but its readings gives my choice away.
 14. Typing `s` and then `y` never costs me bench time, whatever question was open.
 15. An arrow key, pressed by itself, never takes a step or plants a fault, even if it arrives in two pieces.
+16. Two charts on a page show the same average only when their averages are equal.
 
 ## The owner's decisions
 - A different action's key closes an open measure, inject or replace question and opens no other, since nobody can tell a slip from a change of mind. In practice, `h` and `v` count as actions' keys, and the question that `v` opens is closed in the same way. In an ordinary job they're just wrong keys. `s` counts as an action's key in every job, but in a replay it's just a wrong key.

@@ -49,7 +49,7 @@ While `m`, `i` or `r` is waiting for its letter, a different action's key closes
 
 A slow link can deliver a key in two pieces. ← is sent as Esc, `[` and `D`, and nobody can tell a late `D` from a typed one. So a key that breaks off after Esc `[` or Esc `O` cancels any open question, as Esc does, at the bench or in a replay. With no question open, it does nothing. The late piece is still read as typing. An arrow's does no harm, but Home's `H` asks for a hint in practice, and F2's `Q` quits.
 
-The replay judges a test by how many valves it leaves under suspicion, on average over the suspects. A suspect is a fault, so a valve that may be either dead or shorted is two suspects, but one valve.
+The replay judges a test by how many valves it leaves under suspicion, on average over the suspects. A suspect is a fault, so a valve that may be either dead or shorted is two suspects, but one valve. Averages have one decimal place, except that a page's two charts both get two if their averages differ but would read alike.
 
 ### Practice
 A practice job has the same radio, fault, prices and verdicts as any other. Until it's over, a coach marks the valves on the diagram, lists the suspects and judges your last step, as the replay will. Asking it is free.
@@ -108,6 +108,7 @@ Of the coach:
 - That a retry's suspects come up about equally often, as do dead and shorted in a planted valve, which steps `t` and `p` keep, and that the old hand then needs at most six more.
 - `v` and `p` in a replay: the keys that open and close their questions, which valve and which steps `v`'s answer goes by, and the valves that `p` lists.
 - That a key that breaks off cancels an open question, and that a split arrow takes no step and plants no fault. Each arrow is split at every byte, at each kind of question.
+- That two charts on a page show the same average only when their averages are equal. That's tried on every pair of averages that up to 18 suspects can give, and on whole pages.
 - The prices, which keys reach the bench, and all that's on the screen. Whole jobs are played by their keys, and the notebook, suspects, verdicts, charts, advice, hints, answers and summary are compared with a plain model.
 - That the screen doesn't give the fault away. For one radio with each choice of stages, jobs with different faults look the same, colors included, for as long as their readings agree. That's tried with the coach too, which is given only the radio and the readings. On three pages of one console's replays, a retry planted in each valve looks the same as `t`'s.
 

@@ -125,7 +125,19 @@ pub fn bars(radio: Radio, suspects: [Fault], test: Test) {
   }
 }
 
-pub fn leaves_line(radio: Radio, suspects: [Fault], test: Test) {
-  average = F64(total_left(radio, suspects, test)) / F64(suspects.size)
-  ui.label("Leaves {average.to_fixed(1)} valves on average, {minutes_for(test)} min", style: dim)
+// `rival` is the test that's charted beside this one, if any.
+pub fn leaves_line(radio: Radio, suspects: [Fault], test: Test, rival: Test? = none) {
+  rival_total = rival.map(other => total_left(radio, suspects, other))
+  average = average_text(total_left(radio, suspects, test), rival_total, suspects.size)
+  ui.label("Leaves {average} valves on average, {minutes_for(test)} min", style: dim)
+}
+
+// An average gets a second decimal place if it would otherwise read like a different one beside it.
+// Two are always enough, since averages over 18 suspects or fewer differ by at least 1/18.
+fn average_text(total: Int, rival_total: Int?, count: Size) -> Text {
+  average = F64(total) / F64(count)
+  would_read_alike = rival_total is some(other)
+    and other != total
+    and (F64(other) / F64(count)).to_fixed(1) == average.to_fixed(1)
+  average.to_fixed(if would_read_alike { 2 } else { 1 })
 }

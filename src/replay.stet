@@ -17,6 +17,14 @@ pub type Advice =
   | replace(Block)    // Every suspect was in this valve.
   | nothing_better
 
+// The measurement or injection that's advised, if one is.
+pub fn Advice.probe(self) -> Test? {
+  match self {
+    :more_informative(test) | :quicker(test) | :test_first(test) => test
+    :replace(_) | :nothing_better => none
+  }
+}
+
 pub data Review {
   step: Step,
   before: List<Fault>,

@@ -238,17 +238,21 @@ fn step_page(state: Replay) {
     verdict_line(review.verdict, review.before, review.after)
     suspects_line(radio, review.after, " left")
     valve_or(state, () => ui.row(gap: 2, () => {
-      ui.column(width: :fill, () => forecast(radio, review.before, "Your choice", review.step.test))
+      ui.column(width: :fill, () => {
+        forecast(radio, review.before, "Your choice", review.step.test, review.advice.probe())
+      })
+
       ui.column(width: :fill, () => advice(radio, review))
     }))
   })
 }
 
 fn advice(radio: Radio, review: Review) {
+  chosen = review.step.test
   match review.advice {
-    :more_informative(test) => forecast(radio, review.before, "More informative", test)
-    :quicker(test) => forecast(radio, review.before, "As good, and quicker", test)
-    :test_first(test) => forecast(radio, review.before, "Test before you swap", test)
+    :more_informative(test) => forecast(radio, review.before, "More informative", test, chosen)
+    :quicker(test) => forecast(radio, review.before, "As good, and quicker", test, chosen)
+    :test_first(test) => forecast(radio, review.before, "Test before you swap", test, chosen)
     :replace(block) => {
       ui.label("Better: replace valve {letter(radio, block)}", style: bold)
       ui.text("Every suspect was in that valve, so there was no need to test any more.")
@@ -261,10 +265,10 @@ fn advice(radio: Radio, review: Review) {
   }
 }
 
-fn forecast(radio: Radio, suspects: [Fault], title: Str, test: Test) {
+fn forecast(radio: Radio, suspects: [Fault], title: Str, test: Test, rival: Test?) {
   ui.label("{title}: {test_text(radio, test)}", style: bold)
   coach_view.bars(radio, suspects, test)
-  coach_view.leaves_line(radio, suspects, test)
+  coach_view.leaves_line(radio, suspects, test, rival)
 }
 
 fn summary_page(state: Replay) {
