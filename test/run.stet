@@ -29,7 +29,13 @@ fn main() {
   wait_for(terminal, edit screen, "Job 30000")
   terminal.add("mr".bytes)
   wait_for(terminal, edit screen, "nothing was done")
-  terminal.add("emcrd".bytes)
+
+  // Neither giving up with a question open nor an arrow in two pieces adds to the time below.
+  terminal.add("ersyr".bytes)
+  wait_for(terminal, edit screen, "Replace which valve?")
+  terminal.add("\x1b[".bytes)
+  wait_for(terminal, edit screen, "What next?")
+  terminal.add("Dmcrd".bytes)
   wait_for(terminal, edit screen, "It plays!")
   terminal.add("\r\r".bytes)
   wait_for(terminal, edit screen, "Useful. It cleared 14 of 18 suspects.")
