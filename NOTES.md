@@ -1,7 +1,7 @@
 # Notes
 
 ## Open questions
-- What should `p` do with a valve that the kept steps have already ruled out? The ticket lets me name any valve, but a fault there would contradict a kept reading, against rules 1 and 2. For now it starts no retry, says why and leaves the question open. For the same reason, if the kept steps rule out just one of dead and shorted, the other is always planted, though the ticket makes each as likely. From the opening page or the summary, any valve can be named.
+None.
 
 ## Rules that must always hold
 1. The fault is fixed before my first test, and every reading agrees with it. A retry's fault is fixed before my first new test, and every reading, kept or new, agrees with it.
@@ -23,12 +23,15 @@
 
 ## The owner's decisions
 - A different action's key closes an open measure, inject or replace question and opens no other, since nobody can tell a slip from a change of mind. In practice, `h` and `v` count as actions' keys, and the question that `v` opens is closed in the same way. In an ordinary job they're just wrong keys. `s` counts as an action's key in every job, but in a replay it's just a wrong key.
+- `m` `r` `r` `e` replaces E, since those are also the keys for a change of mind.
 - A key that breaks off after Esc `[` or Esc `O` cancels any open question, as Esc does, at the bench or in a replay, since nobody can tell its late piece from a typed letter. With no question open, it does nothing.
 - A guess is never praised. While two or more valves are under suspicion, the best measurement or injection is charted beside any swap. It's headed "Test before you swap" unless it's more informative, or as good and quicker. The summary calls a lucky repair a lucky guess.
 - A test is judged by the valves that it leaves. Suppose each remaining suspect in turn to be the real fault, all equally likely, and count the different valves still under suspicion after the test. The lower the average, the more informative the test. Bench time breaks ties, then measurements come before injections, and then the earlier letter. The replay's advice and charts, the step advised after giving up, the hint and the old hand all use this measure. The suspects are still faults, and decide what's wasted or useful.
 - Tests aren't scored by entropy.
 - The swap that cures the set is never wasted, even when every suspect would have given that reading.
-- `q` quits at once, without asking.
+- `p` refuses a valve that the kept steps rule out, and plants only a fault that fits them.
+- There's no way back to a replay once a retry has started.
+- `q` quits at once, without asking, only when no question or help is open.
 
 ## Other rules
 - In a new job, every one of the radio's faults is equally likely to be the hidden one.
@@ -41,6 +44,7 @@
 - In practice, the newest reading stays at the foot of the notebook while the rest scroll. Where there's no room, the coach takes the place of the price list and its key to the signs.
 - In a replay, a question or its answer takes the place of the page's charts or text. While the question is open, Backspace cancels it, the other keys that turn the page still do, and `t`, `n`, `q`, `?`, the other question's key and the bench's keys are just wrong keys.
 - A longer key, such as Ctrl-←, that breaks off further on than its Esc `[` or Esc `O` cancels a question too.
+- At a question, `q` is just a wrong key, except that after `s` it means no. In the help, it closes the help. At the notice that the terminal is too small, it always quits.
 - A step page's key line leaves out End where the terminal is too narrow for it. The key still works.
 - Counts and times have commas, on every screen. Job numbers don't.
 - A repeated test or swap is allowed, and is charged again.

@@ -41,11 +41,11 @@ tmp/main --practice  # start with practice on, with or without a job number
 | Enter, then ← and → | Replay a finished job. Home and End go to its first page and its summary | |
 | `t` | In a replay, try again from just before that page's step | |
 | `p`, then a letter | In a replay, do the same with the fault planted in that valve | |
-| `n`, `?`, `q` | New job (once this one is over), help, quit | |
+| `n`, `?`, `q` | With no question open: new job (once this one is over), help, quit | |
 
 Letters work in either case. For example, `mc`, `md` and `rd` mend job 30000 in 16 minutes.
 
-While `m`, `i` or `r` is waiting for its letter, a different action's key closes the question and opens no other. That's free, and the prompt says that nothing was done, so `m` `r` `e` costs nothing. `s` counts as an action's key, so `r` `s` `y` does nothing either, and `r` `s` `s` `y` gives up. The same action's key again, or any other wrong key, leaves the question open.
+While `m`, `i` or `r` is waiting for its letter, a different action's key closes the question and opens no other. That's free, and the prompt says that nothing was done, so `m` `r` `e` costs nothing. But `m` `r` `r` `e` replaces E, since those are also the keys for a change of mind. `s` counts as an action's key, so `r` `s` `y` does nothing, and `r` `s` `s` `y` gives up. The same action's key again, or any other wrong key, leaves the question open.
 
 A slow link can deliver a key in two pieces. ← is sent as Esc, `[` and `D`, and nobody can tell a late `D` from a typed one. So a key that breaks off after Esc `[` or Esc `O` cancels any open question, as Esc does, at the bench or in a replay. With no question open, it does nothing. The late piece is still read as typing. An arrow's does no harm, but Home's `H` asks for a hint in practice, and F2's `Q` quits.
 
@@ -60,7 +60,7 @@ A practice job has the same radio, fault, prices and verdicts as any other. Unti
 A hint or an answer stays up until your next step, another hint or answer, or Esc. In practice, `h` and `v` count as actions' keys, so `m` `v` `e` and `v` `r` `e` do nothing. In an ordinary job they're just wrong keys.
 
 ### Trying again
-On a step's page of any replay, `t` puts the same radio back on the bench, as practice, just before that step. The earlier steps are kept, with their bench time. On the opening page or the summary, none are. A fault is hidden afresh, drawn evenly from the suspects at that point, so it may be the old one. A retry has its own replay, in whose summary the old hand takes over after the kept steps, and it can be retried in turn. The job's number still gives the original job.
+On a step's page of any replay, `t` puts the same radio back on the bench, as practice, just before that step. The earlier steps are kept, with their bench time. On the opening page or the summary, none are. A fault is hidden afresh, drawn evenly from the suspects at that point, so it may be the old one. A retry has its own replay, in whose summary the old hand takes over after the kept steps, and it can be retried in turn. There's no way back to a replay once a retry has started, by `t` or by `p`. The job's number still gives the original job.
 
 ### Planting a fault
 On any page of any replay, `p` and a valve's letter start the retry that `t` would, but with the fault in that valve. It may be the one that was at fault before. If it can be either dead or shorted, each is as likely. You can then hand over the keyboard: the header, suspects, hints and answers are those that `t` would give, so only the readings tell which valve you named. The choice is for that one retry alone.
