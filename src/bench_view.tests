@@ -1,3 +1,4 @@
+import /test/key_codes { backspace, escape, page_up }
 import ./catalog
 import ./player { Player }
 
@@ -37,12 +38,12 @@ expect screen_after("i").contains("Inject a signal at which point? (A B C D E F 
 expect screen_after("ix").contains("Not into a power supply.")
 expect screen_after("mh").contains("This set has no 'h'.")
 expect screen_after("b").contains("Press m, i or r first")
-expect screen_after("r\x1bd").contains("Bench time 0 min")
+expect screen_after("r{escape}d").contains("Bench time 0 min")
 expect screen_after("sy").contains("You gave up. The fault: valve D, in the second IF")
 
 test "Esc and Backspace cancel any question, so its answer then does nothing" {
   (question, answer) = each(("m", "a"), ("i", "a"), ("r", "d"), ("s", "y"))
-  screen = screen_after(question + each("\x1b", "\x7f") + answer)
+  screen = screen_after(question + each(escape, backspace) + answer)
   expect screen.contains("Bench time 0 min") and screen.contains("What next?")
 }
 
@@ -68,18 +69,18 @@ test "the repair ends the job, and nothing is charged after it" {
 
 test "the notebook follows a long job, and scrolls back" {
   expect screen_after("ma".repeat(30)).contains("30  measure at A")
-  expect screen_after("ma".repeat(9) + "\x1b[5~").contains(" 1  measure at A")
+  expect screen_after("ma".repeat(9) + page_up).contains(" 1  measure at A")
 }
 
 test "a new reading is shown, even if the notebook was scrolled back" {
-  expect screen_after("ma".repeat(9) + "\x1b[5~ia").contains("10  inject at A      no sound")
+  expect screen_after("ma".repeat(9) + "{page_up}ia").contains("10  inject at A      no sound")
 }
 
 test "q doesn't quit in the middle of an action" {
   var player = Player.new(30_000)
   _ = player.type_keys("mq")
   expect not player.session.has_quit()
-  _ = player.type_keys("\x1bq")
+  _ = player.type_keys("{escape}q")
   expect player.session.has_quit()
 }
 

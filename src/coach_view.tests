@@ -1,3 +1,4 @@
+import /test/key_codes { backspace, escape, page_up }
 import ./player { Player }
 
 // Job 30000 has seven stages, A to G. Its fault is that valve D is dead.
@@ -39,10 +40,10 @@ test "the coach leaves when the job is over" {
 }
 
 test "the newest reading stays in view while the notebook is scrolled back" {
-  keys = "ma".repeat(5) + "ia\x1b[5~\x1b[5~"
+  keys = "ma".repeat(5) + "ia{page_up}{page_up}"
   expect practice_after(keys).contains(" 1  measure at A")
   screen =
-    practice_after(keys + each("", "h", "va", "vw", "h\x1b"), job: each(10_000, 20_000, 30_000))
+    practice_after(keys + each("", "h", "va", "vw", "h{escape}"), job: each(10_000, 20_000, 30_000))
   expect screen.contains(" 6  inject at A      no sound") and not screen.contains("…")
 }
 
@@ -92,11 +93,23 @@ test "the hint is a swap once the valve is certain" {
 }
 
 test "a hint stays up until the next step, or Esc with no question open" {
-  for keys in ["m", "m\x1b", "m\x7f", "\x7f", "mr", "mk", "k", "sn", "s\x1b", "?\x1b", "h"] {
+  for keys in [
+    "m",
+    "m{escape}",
+    "m{backspace}",
+    backspace,
+    "mr",
+    "mk",
+    "k",
+    "sn",
+    "s{escape}",
+    "?{escape}",
+    "h",
+  ] {
     expect practice_after("h{keys}").contains("Hint: measure at B")
   }
 
-  for keys in ["mb", "\x1b", "m\x1b\x1b", "sy"] {
+  for keys in ["mb", escape, "m{escape}{escape}", "sy"] {
     expect not practice_after("h{keys}").contains("Hint")
   }
 }
@@ -154,15 +167,15 @@ test "the question about a valve stays open after a wrong key, until it's cancel
   start = player.type_keys("")
   expect player.type_keys("vz").contains("which valve? (A B C D E W X Y) This set has no 'z'.")
   expect player.type_keys("vkq?").contains("which valve?") and not player.session.has_quit()
-  expect player.type_keys(each("\x1b", "\x7f")) == start
+  expect player.type_keys(each(escape, backspace)) == start
 }
 
 test "an answer stays up as a hint does, and each takes the other's place" {
-  for keys in ["v", "v\x1b", "vk", "vm", "mh", "m\x1b"] {
+  for keys in ["v", "v{escape}", "vk", "vm", "mh", "m{escape}"] {
     expect practice_after("vd{keys}").contains("D dead is still a suspect")
   }
 
-  for keys in ["h", "ve", "mb", "\x1b"] {
+  for keys in ["h", "ve", "mb", escape] {
     expect not practice_after("vd{keys}").contains("Valve D")
   }
 

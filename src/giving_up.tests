@@ -1,4 +1,5 @@
 // Types s and y with a question open. Job 10000 hides Y dead, and job 30000 hides D dead.
+import /test/key_codes { enter }
 import ./catalog { JobNumber }
 import ./player { Player }
 
@@ -46,7 +47,7 @@ test "s closes the question about a valve, and the hint stays up" {
 test "in a replay, s is just a wrong key" {
   (key, question) = each(("p", "Plant the fault in which valve?"), ("v", "Ask about which valve?"))
   var player = Player.new(30_000)
-  expect player.type_keys("sy\r{key}s")
+  expect player.type_keys("sy{enter}{key}s")
     .contains("{question} (A B C D E F G W X Y Z) This set has no 's'.")
 }
 
@@ -64,7 +65,7 @@ test "s and y cost no bench time, whatever was typed before them" (
 ) {
   set_time_limit(120s)
   earlier = choices.map(choice => "{Char(earlier_keys[choice % earlier_keys.size])}").join("")
-  for (is_practice, start) in [(false, ""), (true, ""), (false, "sy\rt")] {
+  for (is_practice, start) in [(false, ""), (true, ""), (false, "sy{enter}t")] {
     var player = Player.new(number, is_practice)
     _ = player.type_keys(start + earlier)
     for last_key in ["m", "i", "r", "v", "s", "h"] {

@@ -3,6 +3,7 @@ import sockets { FakeSignals }
 import system { FakeEnv, FakeLog, FakeStdin, FakeStdout }
 import unix { FakeTerminal }
 import extra/tui
+import /test/key_codes { ctrl_c }
 
 with Env = FakeEnv.new(),
   Log = FakeLog.new(),
@@ -21,7 +22,7 @@ test "q quits, and the terminal is put back" {
 
 test "Ctrl-C isn't a success" {
   run_as_written()
-  Stdin.after(1s, "\x03")
+  Stdin.after(1s, ctrl_c)
   expect main() == 130
 }
 
@@ -68,7 +69,7 @@ test "the last piece of an arrow isn't charged, however late it is" {
   Stdin.after(1s, "r")
   Stdin.after(2s, each("\x1b[", "\x1bO"))
   Stdin.after(2s + delay, "D")
-  Stdin.after(10s, "\x03")
+  Stdin.after(10s, ctrl_c)
   expect main() == 130
   screen = last_screen()
   for text in ["The customer says", "Bench time 0 min", prompt] { expect screen.contains(text) }

@@ -1,14 +1,13 @@
 // Plants faults with p, by the keys. Job 10000 hides Y dead, and job 30000 hides D dead.
+import /test/key_codes { backspace, end, enter, escape, right }
 import ./catalog { JobNumber }
 import ./player { Player, unwrapped }
 
-const right = "\x1b[C"
-const end = "\x1b[F"
 const question = "Plant the fault in which valve?"
 
 fn at_page(job: JobNumber, job_keys: Str, page: Size, seed: Int = 1) -> Player {
   var player = Player.new(job, seed: seed)
-  _ = player.type_keys(job_keys + "\r" + right.repeat(page))
+  _ = player.type_keys(job_keys + enter + right.repeat(page))
   player
 }
 
@@ -28,7 +27,7 @@ test "p and a letter start a retry with the fault in that valve" {
   check(edit player, "mc", ["3 measure at C clear signal"])
   check(edit player, "md", ["4 measure at D no signal"])
   check(edit player, "rd", ["It plays!", "Bench time 21 min"])
-  check(edit player, "\r" + end, ["The fault: valve D,", "was dead.", "takes 19 min in all"])
+  check(edit player, enter + end, ["The fault: valve D,", "was dead.", "takes 19 min in all"])
 }
 
 test "the valve that was at fault can be named again" {
@@ -37,7 +36,7 @@ test "the valve that was at fault can be named again" {
   expect player.type_keys("py") == other.type_keys(each("pd", "t"))
   check(edit player, "my", ["2 measure at Y no voltage"])
   check(edit player, "ry", ["It plays!", "Bench time 15 min"])
-  check(edit player, "\r" + end, ["takes 18 min in all"])
+  check(edit player, enter + end, ["takes 18 min in all"])
 }
 
 test "on the opening page or the summary, p keeps no steps" {
@@ -48,7 +47,7 @@ test "on the opening page or the summary, p keeps no steps" {
   check(edit player, "ma", ["1 measure at A clear signal"])
   check(edit player, "mb", ["2 measure at B no signal"])
   check(edit player, "my", ["3 measure at Y no voltage"])
-  check(edit player, "sy\r" + end, ["valve Y, in the supply, was dead", "takes 17 min in all"])
+  check(edit player, "sy{enter}" + end, ["valve Y, in the supply, was dead", "takes 17 min in all"])
   check(edit player, "pw", fresh)
   check(edit player, "mw", ["1 measure at W no voltage"])
 }
@@ -56,11 +55,11 @@ test "on the opening page or the summary, p keeps no steps" {
 test "the choice is for that one retry alone" {
   set_time_limit(120s)
   var player = at_page(30_000, "sy", 0), endings = Set<Text>()
-  plant = each("py", "pysy\r{end}pw")
+  plant = each("py", "pysy{enter}{end}pw")
   for _ in 0..200 {
-    endings.add(player.type_keys("{plant}sy\r{end}tsy").lines()[22])
+    endings.add(player.type_keys("{plant}sy{enter}{end}tsy").lines()[22])
     if endings.size == 18 { break }
-    _ = player.type_keys("\r")
+    _ = player.type_keys(enter)
   }
 
   expect endings.size == 18
@@ -79,7 +78,7 @@ test "a valve that can be dead or shorted may be either" {
     is_dead = screen.contains("3 measure at X full voltage")
     expect is_dead or screen.contains("3 measure at X low voltage")
     state = if is_dead { "was dead." } else { "was shorted." }
-    check(edit player, "sy\r" + end, ["The fault: valve C,", state, "takes 21 min in all"])
+    check(edit player, "sy{enter}" + end, ["The fault: valve C,", state, "takes 21 min in all"])
     seen.add(is_dead)
   }
 
@@ -95,7 +94,7 @@ test "a wrong key leaves the question open, until it's canceled" {
   }
 
   expect player.type_keys(each("p", "P")) == asked and not player.session.has_quit()
-  expect player.type_keys(each("\x7f", "\x1b")) == page
+  expect player.type_keys(each(backspace, escape)) == page
 }
 
 test "once the page is turned, a letter starts nothing" {

@@ -1,5 +1,6 @@
 // Plays whole jobs by their keys, and compares the screens with a plain model. The proofs stop at
 // the values that the screens are given, and this checks what's made of those.
+import /test/key_codes { backspace, enter, escape, left, page_down, page_up }
 import ./catalog { JobNumber, Order, order }
 import ./player { Player, keys_for, unwrapped }
 import ./radio { Block, Fault, Radio, Test }
@@ -39,11 +40,11 @@ fn single_spaced(text: Str) -> Text { text.words().list().join(" ") }
 // Each row's words, without its borders.
 fn rows(screen: Str) -> List<Text> { screen.lines().map(line => unwrapped(line)) }
 
-// What's in the 40 columns from `left` on.
-fn half(screen: Str, left: Size) -> Text {
+// What's in the 40 columns from `first` on.
+fn half(screen: Str, first: Size) -> Text {
   var text = ""
   for line in screen.lines() {
-    for cell in line.pad_end(80).char_list()[left..left + 40] { text.push_char(cell) }
+    for cell in line.pad_end(80).char_list()[first..first + 40] { text.push_char(cell) }
     text.push(' ')
   }
 
@@ -136,18 +137,18 @@ fn check_verdict(screen: Str, job: Order, before: [Fault], test: Test) {
 fn check_step(screen: Str, job: Order, before: [Fault], test: Test) {
   radio = job.radio
   check_verdict(screen, job, before, test)
-  (left, right) = (half(screen, 0), half(screen, 40))
-  expect left.contains("Your choice: {test_text(radio, test)}")
+  (choice, advice) = (half(screen, 0), half(screen, 40))
+  expect choice.contains("Your choice: {test_text(radio, test)}")
   advised =
-    check_advice(right, job, before, test) else return check_chart(left, radio, before, test)
+    check_advice(advice, job, before, test) else return check_chart(choice, radio, before, test)
 
   // Two charts show the same average only when their averages are equal.
   (mine, theirs) = (average(radio, before, test), average(radio, before, advised))
-  expect (figure_in(left) == figure_in(right)) == (mine == theirs)
+  expect (figure_in(choice) == figure_in(advice)) == (mine == theirs)
 
   places = if mine != theirs and mine.to_fixed(1) == theirs.to_fixed(1) { 2 } else { 1 }
-  check_chart(left, radio, before, test, places)
-  check_chart(right, radio, before, advised, places)
+  check_chart(choice, radio, before, test, places)
+  check_chart(advice, radio, before, advised, places)
 }
 
 fn check_latest_entry(screen: Str, job: Order, taken: [Test]) {
@@ -210,9 +211,9 @@ fn check_job(job: Order, tests: [Test]) {
 fn check_replay(edit player: Player, job: Order, taken: [Test], kept: [Test]?) {
   radio = job.radio
   var suspects = radio.faults(), wasted = List<Test>(), is_lucky = false
-  expect player.type_keys("\r").contains("suspects: {suspects_text(radio, suspects)}")
+  expect player.type_keys(enter).contains("suspects: {suspects_text(radio, suspects)}")
   for at, test in taken {
-    screen = player.type_keys("\r")
+    screen = player.type_keys(enter)
     reading = reading_text(radio.reading(job.fault, test))
     expect screen.contains("Step {at + 1} of {taken.size}: {test_text(radio, test)}, {reading} ")
     check_step(screen, job, suspects, test)
@@ -223,7 +224,7 @@ fn check_replay(edit player: Player, job: Order, taken: [Test], kept: [Test]?) {
     suspects = after
   }
 
-  summary = single_spaced(player.type_keys("\r").replace("│", " "))
+  summary = single_spaced(player.type_keys(enter).replace("│", " "))
   waste = if wasted.is_empty() {
     "none wasted"
   } else {
@@ -302,7 +303,7 @@ test "so do those of every second step that's within a tenth of a valve of the b
 }
 
 // These cost nothing: Page Up, Page Down, the help, mistyped keys and changes of mind.
-const distractions: List<Text> = ["\x1b[5~", "\x1b[6~", "??", "h", "rh\x7f", "sn"]
+const distractions: List<Text> = [page_up, page_down, "??", "h", "rh{backspace}", "sn"]
 
 test "every reading that's paid for is shown, whatever was pressed before it" (
   number: JobNumber,
@@ -379,7 +380,7 @@ fn check_coach(edit player: Player, job: Order, taken: [Test], choice: u8) {
 
   answer = player.type_keys("v{letter(radio, block)}")
   check_answer(answer, job, taken, block)
-  expect player.type_keys("\x1b") == before
+  expect player.type_keys(escape) == before
 
   for screen in [before, hint, answer] {
     expect screen.lines()[22] == "What next?" and not screen.contains("…")
@@ -418,7 +419,7 @@ test "the coach agrees with the plain model, and so does the replay afterward" (
 
   for at, (_, choice) in reverse choices {
     block = job.radio.blocks()[choice % job.radio.blocks().size]
-    page = player.type_keys("\x1b[Dv{letter(job.radio, block)}")
+    page = player.type_keys("{left}v{letter(job.radio, block)}")
     check_answer(page, job, taken[..at + 1], block)
   }
 }
@@ -443,8 +444,8 @@ test "a retry agrees with the fault that it had before its first new test" (
   harmless = all_tests(original.radio).filter(test => test != :replace(original.fault.block()))
   tests = first_try.map(choice => harmless[choice % harmless.size])
   kept = tests[..page % tests.size]
-  keys =
-    tests.map(test => keys_for(original.radio, test)).join("") + "sy\r{"\r".repeat(kept.size + 1)}t"
+  keys = tests.map(test => keys_for(original.radio, test)).join("")
+    + "sy{enter}{enter.repeat(kept.size + 1)}t"
 
   // A twin with the same seed gives up at once, to learn the new fault.
   job = Order { ..original, fault: fault_after(original, seed, keys) }
@@ -477,7 +478,7 @@ test "p offers just the valves that the kept steps leave, and plants the one tha
   tests = first_try.map(choice => harmless[choice % harmless.size])
   position = page % (tests.size + 2)  // The opening page and the summary keep no steps.
   kept = tests[..if 1 <= position <= tests.size { position - 1 } else { 0 }]
-  keys = tests.map(test => keys_for(radio, test)).join("") + "sy\r{"\r".repeat(position)}p"
+  keys = tests.map(test => keys_for(radio, test)).join("") + "sy{enter}{enter.repeat(position)}p"
 
   suspects = left_after(original, kept)
   offered = radio.blocks().filter(block => suspects.any(fault => fault.block() == block))

@@ -1,14 +1,11 @@
+import /test/key_codes { backspace, end, enter, escape, home, left, right }
 import ./catalog { JobNumber }
 import ./player { Player, unwrapped }
-
-const right = "\x1b[C"
-const left = "\x1b[D"
-const end = "\x1b[F"
 
 // Job 30000 has seven stages, A to G. Its fault is that valve D is dead.
 fn replay_page(job_keys: Str, number: Size, job: JobNumber = 30_000) -> Text {
   var player = Player.new(job)
-  player.type_keys(job_keys + "\r" + right.repeat(number))
+  player.type_keys(job_keys + enter + right.repeat(number))
 }
 
 test "a step shows the suspects left, and a more informative test beside the chosen one" {
@@ -54,7 +51,7 @@ test "there's no replay until the job is over" {
 
 test "the pages stop at each end" {
   var player = Player.new(30_000)
-  expect player.type_keys("mcrd\r" + left).contains("Before your first test")
+  expect player.type_keys("mcrd{enter}" + left).contains("Before your first test")
   expect player.type_keys(end + right + right).contains("Summary")
   expect player.type_keys(left).contains("Step 2 of 2")
 }
@@ -67,7 +64,7 @@ test "no page of any replay is cut short" (number: JobNumber, choices: [(u8, u8)
     _ = player.type_keys("{Char("mir"[action % 3])}{key}")
   }
 
-  var screen = player.type_keys("\x7fsy\r")
+  var screen = player.type_keys("{backspace}sy{enter}")
   while not screen.contains("Summary") {
     expect screen.contains("Replay") and not screen.contains("…")
     screen = player.type_keys(right)
@@ -183,7 +180,7 @@ test "a long job's counts and times have commas" {
   expect bench.contains("Job 30000") and bench.contains("Bench time 3,003 min")
   expect bench.contains("1,001  measure at A     clear signal  3 min")
 
-  summary = player.type_keys("sy\r" + end)
+  summary = player.type_keys("sy{enter}" + end)
   expect summary.contains("Replay, at 3,003 min")
   expect summary.contains("after 3,003 min and 1,001 steps, with 1,000 wasted (3,000 min).")
   expect player.type_keys(left).contains("Step 1,001 of 1,001: ")
@@ -191,7 +188,7 @@ test "a long job's counts and times have commas" {
 
 test "v answers on every page, from the steps up to and including it" {
   var player = Player.new(30_000)
-  opening = player.type_keys("mvcmdrd\rve")
+  opening = player.type_keys("mvcmdrd{enter}ve")
   expect opening.contains("E dead is still a suspect")
   expect opening.contains("E shorted is still a suspect")
 
@@ -207,15 +204,16 @@ test "v answers on every page, from the steps up to and including it" {
 }
 
 test "turning the page clears the question or its answer" {
-  turn = each(right, left, end, "\x1b[H", "\r", " ")
+  turn = each(right, left, end, home, enter, " ")
   var player = Player.new(30_000), asker = Player.new(30_000)
-  expect asker.type_keys("mcmdrd\r\r" + each("v", "vk", "ve", "vev", "p", "pk", "vep") + turn)
-    == player.type_keys("mcmdrd\r\r" + turn)
+  expect asker.type_keys(
+    "mcmdrd{enter}{enter}" + each("v", "vk", "ve", "vev", "p", "pk", "vep") + turn
+  ) == player.type_keys("mcmdrd{enter}{enter}" + turn)
 }
 
 test "the replay's question takes wrong keys, and is canceled, as the bench's is" {
   var player = Player.new(30_000)
-  page = player.type_keys("mcmdrd\r" + each("", right, end))
+  page = player.type_keys("mcmdrd{enter}" + each("", right, end))
   answered = player.type_keys("ve")
   for key in "hknqt?".chars {
     screen = player.type_keys("v{key}")
@@ -224,8 +222,8 @@ test "the replay's question takes wrong keys, and is canceled, as the bench's is
   }
 
   expect not player.type_keys("v").contains("has no") and not player.session.has_quit()
-  expect player.type_keys(each("\x1b", "\x7f")) == answered
-  expect player.type_keys("\x1b") == page
+  expect player.type_keys(each(escape, backspace)) == answered
+  expect player.type_keys(escape) == page
 }
 
 // The letter of the faulty valve, on a screen that names it.
@@ -235,7 +233,7 @@ test "in a retry's summary the old hand takes over, and both times include the k
   var seen = Set<Text>()
   for seed in 0..20 {
     var player = Player.new(30_000, seed: seed)
-    summary = unwrapped(player.type_keys("mcmdrd\r{right}{right}tsy\r{end}"))
+    summary = unwrapped(player.type_keys("mcmdrd{enter}{right}{right}tsy{enter}{end}"))
     valve = faulty_valve(summary)
     seen.add(valve)
     second = if valve is "D" | "E" { "D" } else { "F" }
@@ -254,7 +252,7 @@ test "a retry agrees with a kept swap, has its own replay, and can be retried in
   var seen = Set<Text>()
   for seed in 0..20 {
     var player = Player.new(30_054, seed: seed)
-    bench = player.type_keys("mcidryrc\r{right.repeat(4)}t")
+    bench = player.type_keys("mcidryrc{enter}{right.repeat(4)}t")
     for text in [
       "1  measure at C",
       "2  inject at D",
@@ -266,7 +264,7 @@ test "a retry agrees with a kept swap, has its own replay, and can be retried in
     }
 
     measured = player.type_keys("ma")
-    summary = unwrapped(player.type_keys("sy\r{end}"))
+    summary = unwrapped(player.type_keys("sy{enter}{end}"))
     valve = faulty_valve(summary)
     seen.add(if summary.contains("was shorted") { "{valve} shorted" } else { "{valve} dead" })
     (reading, minutes) = if valve == "A" { ("no signal", 29) } else { ("clear signal", 32) }
@@ -281,7 +279,7 @@ test "a retry agrees with a kept swap, has its own replay, and can be retried in
       expect again.contains(text)
     }
 
-    expect unwrapped(player.type_keys("sy\r{end}")).contains("takes over with no kept steps")
+    expect unwrapped(player.type_keys("sy{enter}{end}")).contains("takes over with no kept steps")
   }
 
   expect seen.keys().sorted() == ["A dead", "B dead", "C dead", "C shorted"]

@@ -2,6 +2,7 @@
 // play jobs that have the same radio and different faults side by side.
 import random
 import extra/tui { Run, Style }
+import /test/key_codes { backspace, enter }
 import ./catalog { JobNumber, Level, Order, order }
 import ./player { Player, keys_for }
 import ./radio { Reading }
@@ -40,7 +41,7 @@ fn lookalikes(level: Level) -> List<List<Order>> {
 }
 
 // These show each prompt and complaint and the help, and ask too soon for the replay and a new job.
-const free_keys = "bn\r??snmh\x7fiw\x7fr\x7fmr"
+const free_keys = "bn{enter}??snmh{backspace}iw{backspace}r{backspace}mr"
 
 test "two jobs look the same through every test that they read alike" {
   set_time_limit(120s)
@@ -120,7 +121,7 @@ test "a retry looks the same whichever fault it hides" {
   var seen = Map<Text, Look>(), endings = Set<Text>()
   for seed in 0..12 {
     var player = Player.new(job.number, seed: seed)
-    for keys in ["mcmdrd\r\r\rt", "h", "vd", "ve", "mg"] {
+    for keys in ["mcmdrd{enter}{enter}{enter}t", "h", "vd", "ve", "mg"] {
       look = look_after(edit player, job, keys)
       expect seen.get_or_insert(keys, look) == look
     }
@@ -137,9 +138,9 @@ test "a planted retry looks like t's, whichever valve was named" {
 
   // The keys to a page, the valves that can be named there, and a test that they all read alike.
   (page, valves, test) = each(
-    ("mcmdrd\r\r\r", "defg", "mg"),
-    ("mamdrd\r\r\rvd", "bcdefgxy", "mw"),
-    ("mcrd\r\r\r\r", "abcdefgwxyz", "mg"),
+    ("mcmdrd{enter}{enter}{enter}", "defg", "mg"),
+    ("mamdrd{enter}{enter}{enter}vd", "bcdefgxy", "mw"),
+    ("mcrd{enter}{enter}{enter}{enter}", "abcdefgwxyz", "mg"),
   )
 
   // Nor may a slip in the question show, or a letter that bounces.

@@ -1,5 +1,6 @@
 // Types keys that arrive in pieces. A Player's input stops after each call, as if the link had held
 // up the rest. Job 30000 hides D dead.
+import /test/key_codes { enter, escape, home, left, page_down }
 import ./player { Player }
 
 test "an arrow that breaks off cancels an action, so its late piece isn't charged" {
@@ -14,20 +15,20 @@ test "an arrow that breaks off cancels an action, so its late piece isn't charge
 
 test "a whole arrow leaves an action's question open" {
   var player = Player.new(30_000)
-  expect player.type_keys("r" + each("\x1b[D", "\x1bOD")).contains("Replace which valve?")
+  expect player.type_keys("r" + each(left, "\x1bOD")).contains("Replace which valve?")
   screen = player.type_keys("d")
   expect screen.contains("It plays!") and screen.contains("Bench time 10 min")
 }
 
 test "in a replay, an arrow that breaks off neither plants a fault nor asks about a valve" {
   var player = Player.new(30_000)
-  opening = player.type_keys("mcmdrd\r")
+  opening = player.type_keys("mcmdrd{enter}")
   _ = player.type_keys(each("p", "v") + "\x1b[")
   expect player.type_keys("C") == opening
 }
 
 test "with no question open, a key that breaks off leaves a hint or an answer up" {
-  (keys, shown) = each(("h", "Hint: measure at B"), ("vd", "Valve D"), ("sy\rvd", "Valve D"))
+  (keys, shown) = each(("h", "Hint: measure at B"), ("vd", "Valve D"), ("sy{enter}vd", "Valve D"))
   var player = Player.new(30_000, is_practice: true)
   before = player.type_keys(keys)
   expect before.contains(shown) and player.type_keys(each("\x1b[", "\x1bO")) == before
@@ -35,12 +36,23 @@ test "with no question open, a key that breaks off leaves a hint or an answer up
 
 // Every question at the bench and in a replay, some of them with a hint or an answer behind them.
 const questions: List<Text> = [
-  "m", "i", "r", "s", "hr", "v", "vdv", "sy\rtr", "sy\rv", "sy\rp", "sy\rvdp", "mcsy\r\rp",
-  "mcsy\r\r\rp",
+  "m",
+  "i",
+  "r",
+  "s",
+  "hr",
+  "v",
+  "vdv",
+  "sy{enter}tr",
+  "sy{enter}v",
+  "sy{enter}p",
+  "sy{enter}vdp",
+  "mcsy{enter}{enter}p",
+  "mcsy{enter}{enter}{enter}p",
 ]
 
 // Places where none is open.
-const pauses: List<Text> = ["", "k", "h", "vd", "rd", "sy\r", "sy\rvd"]
+const pauses: List<Text> = ["", "k", "h", "vd", "rd", "sy{enter}", "sy{enter}vd"]
 
 // The ways that terminals send the four arrows, plain and with Ctrl.
 fn arrows() -> List<Text> {
@@ -50,7 +62,7 @@ fn arrows() -> List<Text> {
 }
 
 // Home, Page Down, F2 in two forms, and a key that the program has no name for.
-const other_keys: List<Text> = ["\x1b[H", "\x1b[6~", "\x1bOQ", "\x1b[[B", "\x1b[E"]
+const other_keys: List<Text> = [home, page_down, "\x1bOQ", "\x1b[[B", "\x1b[E"]
 
 fn practice_after(keys: Str) -> Player {
   var player = Player.new(30_000, is_practice: true)
@@ -82,7 +94,7 @@ test "any key that breaks off does to a question what Esc does, and otherwise no
   set_time_limit(120s)
   keys = each(questions + pauses)
   player = practice_after(keys)
-  expected = screen_after(player, [if questions.has(keys) { "\x1b" } else { "" }])
+  expected = screen_after(player, [if questions.has(keys) { escape } else { "" }])
   for key in arrows() + other_keys {
     for cut in 2..key.size { expect screen_after(player, [key[..cut]]) == expected }
   }

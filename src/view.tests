@@ -1,3 +1,4 @@
+import /test/key_codes { backspace, end, enter, escape, left, right }
 import ./player { Player, unwrapped }
 
 test "a small terminal gets a notice, and the job waits until it's larger" {
@@ -19,7 +20,7 @@ test "n leads to another job, but only when this one is over" {
   var player = Player.new(none)
   first = player.type_keys("1")
   expect player.type_keys("n").contains("What next?")
-  expect player.type_keys(each("syn", "sy\rn")).contains("Which will you take?")
+  expect player.type_keys(each("syn", "sy{enter}n")).contains("Which will you take?")
   expect player.type_keys("1").lines()[0] != first.lines()[0]
 }
 
@@ -51,10 +52,10 @@ test "on every screen, a capital does what its small letter does" {
     "3r",
     "3s",
     "3sy",
-    "3sy\r",
-    "3sy\r?",
-    "3sy\rv",
-    "3sy\rp",
+    "3sy{enter}",
+    "3sy{enter}?",
+    "3sy{enter}v",
+    "3sy{enter}p",
     "p3",
     "p3m",
     "p3v",
@@ -71,14 +72,32 @@ test "the help is free, and keys don't reach the job behind it" {
   before = player.type_keys("mb")
   help = player.type_keys("?rd")
   expect help.contains("How to find the fault") and help.contains("A new valve cures the set")
-  expect player.type_keys(each("\x1b", "\r", "?", "q")) == before
+  expect player.type_keys(each(escape, enter, "?", "q")) == before
   expect not player.session.has_quit()
 }
 
 test "any keys give a screen that isn't cut short" (choices: [u8; 40]) {
   keys = [
-    "1", "3", "m", "i", "r", "a", "b", "g", "w", "z", "sy", "n", "?", "\r", "\x7f", "\x1b[D", "p",
-    "h", "v", "t",
+    "1",
+    "3",
+    "m",
+    "i",
+    "r",
+    "a",
+    "b",
+    "g",
+    "w",
+    "z",
+    "sy",
+    "n",
+    "?",
+    enter,
+    backspace,
+    left,
+    "p",
+    "h",
+    "v",
+    "t",
   ]
   var player = Player.new(none)
   for choice in choices {
@@ -90,7 +109,7 @@ test "nothing sticks out around the help" {
   (columns, rows) = each((80, 24), (81, 25), (120, 40))
   var player = Player.new(none)
   player.session.resize((columns, rows))
-  lines = player.type_keys(each("", "1ma", "3ma", "3masy\r\r") + "?").lines()
+  lines = player.type_keys(each("", "1ma", "3ma", "3masy{enter}{enter}") + "?").lines()
   expect lines[0].starts_with("╭ How to find the fault") and lines[0].ends_with("─╮")
   for line in lines[1..rows - 2] {
     expect line.starts_with("│ ") and line.ends_with(" │") and line.count("│") == 2
@@ -117,16 +136,13 @@ test "a number gives the same job in practice, and the menu is left with practic
   expect player.type_keys("").contains("Practice · Job 30000: Tansley Pilgrim console")
   screen = player.type_keys("mcmdrd")
   expect screen.contains("It plays! The fault: valve D") and screen.contains("Bench time 16 min")
-  expect player.type_keys("\r").contains("Practice · Job 30000")
+  expect player.type_keys(enter).contains("Practice · Job 30000")
   expect player.type_keys("n").contains("Practice is on")
 }
 
-const right = "\x1b[C"
-const end = "\x1b[F"
-
 test "t puts the radio back on the bench, as practice, just before the page's step" {
   var player = Player.new(30_000)
-  page = player.type_keys("mcmdrd\r" + right.repeat(2))
+  page = player.type_keys("mcmdrd{enter}" + right.repeat(2))
   expect page.lines()[23]
     == "right next  left back  v valve  p plant  t retry  n new job  ? help  q quit"
 
@@ -148,7 +164,7 @@ test "t puts the radio back on the bench, as practice, just before the page's st
 
 test "t keeps no steps on the opening page, the first step or the summary" {
   var player = Player.new(30_000)
-  screen = player.type_keys(each("mcmdrd", "mcsy", "sy") + "\r" + each("", right, end) + "t")
+  screen = player.type_keys(each("mcmdrd", "mcsy", "sy") + enter + each("", right, end) + "t")
   for text in ["Retry · Job 30000", "Bench time 0 min", "The customer says", "18 suspects: "] {
     expect screen.contains(text)
   }
@@ -159,7 +175,7 @@ test "every page's key line shows p, and leaves out End only where there's no ro
   var player = Player.new(30_000)
   player.session.resize((columns, 24))
   common = "v valve  p plant  t retry  n new job  ? help  q quit"
-  expect player.type_keys("mcrd\r").lines()[23] == "right next  end summary  {common}"
+  expect player.type_keys("mcrd{enter}").lines()[23] == "right next  end summary  {common}"
   for _ in 0..2 {
     expect player.type_keys(right).lines()[23]
       == "right next  {if columns >= 88 { "end summary  " } else { "" }}left back  {common}"
@@ -167,7 +183,7 @@ test "every page's key line shows p, and leaves out End only where there's no ro
 
   expect player.type_keys(each("v", "p")).lines()[23]
     == "escape cancel  right next  end summary  left back"
-  expect player.type_keys("\x7f" + end).lines()[23] == "left back  home start  {common}"
+  expect player.type_keys(backspace + end).lines()[23] == "left back  home start  {common}"
 }
 
 test "at the bench, p is a wrong key" {
@@ -182,7 +198,7 @@ test "at the bench, p is a wrong key" {
 test "a retry leaves the menu's setting as it was" {
   (toggle, setting) = each(("", "Practice is off"), ("p", "Practice is on"))
   var player = Player.new(none)
-  expect player.type_keys("{toggle}1sy\r" + each("t", "pa")).starts_with(" Retry · Job 1")
+  expect player.type_keys("{toggle}1sy{enter}" + each("t", "pa")).starts_with(" Retry · Job 1")
   expect player.type_keys("syn").contains(setting)
 }
 

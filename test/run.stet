@@ -4,6 +4,7 @@ import net
 import settings
 import tasks
 import extra/tui
+import ./key_codes { end, enter, left }
 
 // Plays the program's output on `screen`, which is a terminal emulator, until that shows `text`.
 fn wait_for(terminal: net.Conn, edit screen: tui.Pane, text: Str) {
@@ -37,10 +38,10 @@ fn main() {
   wait_for(terminal, edit screen, "What next?")
   terminal.add("Dmcrd".bytes)
   wait_for(terminal, edit screen, "It plays!")
-  terminal.add("\r\r".bytes)
+  terminal.add("{enter}{enter}".bytes)
   wait_for(terminal, edit screen, "Useful. It cleared 14 of 18 suspects.")
   wait_for(terminal, edit screen, "Leaves 5.7 valves")
-  terminal.add("\x1b[F".bytes)
+  terminal.add(end.bytes)
   wait_for(terminal, edit screen, "You repaired it in 13 min")
   wait_for(terminal, edit screen, "lucky guess")
 
@@ -48,17 +49,17 @@ fn main() {
   terminal.add("n3".bytes)
   for _ in 0..10 { terminal.add("mw".repeat(100).bytes) }
   wait_for(terminal, edit screen, "Bench time 2,000 min")
-  terminal.add("sy\r\x1b[F".bytes)
+  terminal.add("sy{enter}{end}".bytes)
   wait_for(terminal, edit screen, "999 wasted (1,998 min)")
 
   // Retry its last step, and go on with the coach.
-  terminal.add("\x1b[Dt".bytes)
+  terminal.add("{left}t".bytes)
   wait_for(terminal, edit screen, "Retry")
   wait_for(terminal, edit screen, "Bench time 1,998 min")
   terminal.add("mwhvw".bytes)
   wait_for(terminal, edit screen, "1,000  measure at W")
   wait_for(terminal, edit screen, "Valve W")
-  terminal.add("sy\r\x1b[F".bytes)
+  terminal.add("sy{enter}{end}".bytes)
   wait_for(terminal, edit screen, "takes over after the 999 kept steps")
 
   // Plant a fault for another long job, and then a different one before its last step.
@@ -66,7 +67,7 @@ fn main() {
   wait_for(terminal, edit screen, "Bench time 0 min")
   for _ in 0..10 { terminal.add("mw".repeat(100).bytes) }
   wait_for(terminal, edit screen, "Bench time 2,000 min")
-  terminal.add("sy\r\x1b[F\x1b[Dpw".bytes)
+  terminal.add("sy{enter}{end}{left}pw".bytes)
   wait_for(terminal, edit screen, "Kept steps rule out W.")
   terminal.add("y".bytes)
   wait_for(terminal, edit screen, "Bench time 1,998 min")
