@@ -1,12 +1,6 @@
 import /test/key_codes { backspace, escape, page_up }
 import ./catalog
-import ./player { Player }
-
-// Job 30000 has seven stages, A to G. Its fault is that valve D is dead.
-fn screen_after(keys: Str) -> Text {
-  var player = Player.new(30_000)
-  player.type_keys(keys)
-}
+import ./player { Player, key_line_of, player_after, screen_after }
 
 test "each reading goes in the notebook, and the time adds up" {
   screen = screen_after("mbIAmxra")
@@ -77,16 +71,14 @@ test "a new reading is shown, even if the notebook was scrolled back" {
 }
 
 test "q doesn't quit in the middle of an action" {
-  var player = Player.new(30_000)
-  _ = player.type_keys("mq")
+  var player = player_after("mq")
   expect not player.session.has_quit()
   _ = player.type_keys("{escape}q")
   expect player.session.has_quit()
 }
 
 test "q quits after the repair, whatever was pressed since" {
-  var player = Player.new(30_000)
-  _ = player.type_keys("rdmq")
+  var player = player_after("rdmq")
   expect player.session.has_quit()
 }
 
@@ -110,5 +102,5 @@ test "the keys for practice are just wrong keys in an ordinary job" {
   screen = screen_after("mvc")
   expect screen.contains("1  measure at C     clear signal  3 min")
   expect screen.contains("Bench time 3 min") and not screen.contains("suspect")
-  expect screen.lines()[23] == "m measure  i inject  r replace  s give up  ? help  q quit"
+  expect key_line_of(screen) == "m measure  i inject  r replace  s give up  ? help  q quit"
 }

@@ -1,11 +1,5 @@
 import /test/key_codes { backspace, escape, page_up }
-import ./player { Player }
-
-// Job 30000 has seven stages, A to G. Its fault is that valve D is dead.
-fn practice_after(keys: Str, job: Int = 30_000) -> Text {
-  var player = Player.new(job, is_practice: true)
-  player.type_keys(keys)
-}
+import ./player { Player, above_prompt, console_rows, key_line_of, screen_after }
 
 // The letters of the valves that have this sign on the diagram.
 fn marked(screen: Str, sign: Str) -> Text {
@@ -16,44 +10,47 @@ fn marked(screen: Str, sign: Str) -> Text {
 }
 
 test "practice starts with every valve under suspicion" {
-  screen = practice_after("")
+  screen = screen_after("", is_practice: true)
   expect screen.contains("18 suspects: A B C D E F G W X Y Z dead, or A B C D E F G shorted")
   expect marked(screen, "?") == "ABCDEFGWXYZ"
   expect screen.contains("Measure a voltage     2 min") and not screen.contains("…")
 }
 
 test "the coach judges the last step, and marks what it cleared" {
-  useful = practice_after("mb")
+  useful = screen_after("mb", is_practice: true)
   expect useful.contains("Useful. It cleared 9 of 18 suspects.")
   expect useful.contains("9 suspects left: C D E F G X dead, or C F G shorted")
   expect marked(useful, "-") == "ABWYZ" and marked(useful, "?") == "CDEFGX"
 
-  wasted = practice_after("mbmdmg")
+  wasted = screen_after("mbmdmg", is_practice: true)
   expect wasted.contains("Wasted. All 4 suspects would have given the same reading.")
   expect wasted.contains("4 suspects left: C D X dead, or C shorted")
   expect marked(wasted, "-") == "" and marked(wasted, "?") == "CDX"
 }
 
 test "the coach leaves when the job is over" {
-  screen = practice_after(each("mbrd", "mbsy"))
+  screen = screen_after(each("mbrd", "mbsy"), is_practice: true)
   expect not screen.contains("suspect") and marked(screen, "?") == "" and marked(screen, "!") == "D"
 }
 
 test "the newest reading stays in view while the notebook is scrolled back" {
   keys = "ma".repeat(5) + "ia{page_up}{page_up}"
-  expect practice_after(keys).contains(" 1  measure at A")
-  screen =
-    practice_after(keys + each("", "h", "va", "vw", "h{escape}"), job: each(10_000, 20_000, 30_000))
+  expect screen_after(keys, is_practice: true).contains(" 1  measure at A")
+  screen = screen_after(
+    keys + each("", "h", "va", "vw", "h{escape}"),
+    job: each(10_000, 20_000, 30_000),
+    is_practice: true,
+  )
   expect screen.contains(" 6  inject at A      no sound") and not screen.contains("…")
 }
 
 // What's between a console's diagram and the prompt, with each row's end trimmed.
 fn below_diagram(screen: Str) -> Text {
-  screen.lines()[14..22].map(row => Text(row.trim_end())).join("\n")
+  above_prompt(screen).lines()[console_rows..].map(row => Text(row.trim_end())).join("\n")
 }
 
 test "a hint is the old hand's next step, with its chart, and costs nothing" {
-  screen = practice_after("h")
+  screen = screen_after("h", is_practice: true)
   expect screen.contains("Bench time 0 min") and screen.contains("What next?")
   expect below_diagram(screen) == """
     ╭ Notebook ────────────────────────────────────────────────────────────────────╮
@@ -66,7 +63,7 @@ test "a hint is the old hand's next step, with its chart, and costs nothing" {
                                              faint signal ■■ 2
     """
 
-  expect below_diagram(practice_after("hmbH")) == """
+  expect below_diagram(screen_after("hmbH", is_practice: true)) == """
     ╭ Notebook ────────────────────────────────────────────────────────────────────╮
     │  1  measure at B     clear signal  3 min                                     │
     ╰──────────────────────────────────────────────────────────────────────────────╯
@@ -79,7 +76,7 @@ test "a hint is the old hand's next step, with its chart, and costs nothing" {
 }
 
 test "the hint is a swap once the valve is certain" {
-  screen = practice_after("mbrcidmyh", job: 10_000)
+  screen = screen_after("mbrcidmyh", job: 10_000, is_practice: true)
   for text in [
     "Bench time 18 min",
     "4  measure at Y",
@@ -106,18 +103,19 @@ test "a hint stays up until the next step, or Esc with no question open" {
     "?{escape}",
     "h",
   ] {
-    expect practice_after("h{keys}").contains("Hint: measure at B")
+    expect screen_after("h{keys}", is_practice: true).contains("Hint: measure at B")
   }
 
   for keys in ["mb", escape, "m{escape}{escape}", "sy"] {
-    expect not practice_after("h{keys}").contains("Hint")
+    expect not screen_after("h{keys}", is_practice: true).contains("Hint")
   }
 }
 
 test "in practice, h closes a question as another action's key does" {
   action = each("m", "i", "R")
-  expect practice_after("{action}h").contains("What next? That was another action's key")
-  screen = practice_after("{action}He")
+  expect screen_after("{action}h", is_practice: true)
+    .contains("What next? That was another action's key")
+  screen = screen_after("{action}He", is_practice: true)
   expect screen.contains("Bench time 0 min") and not screen.contains("Hint")
 }
 
@@ -149,7 +147,7 @@ test "an answer names the earliest step that ruled out each of the valve's fault
 }
 
 test "a swap can rule a fault out, and only a console's valves are spoken of as shorted" {
-  screen = practice_after("mbrcidmyvc", job: 10_000)
+  screen = screen_after("mbrcidmyvc", job: 10_000, is_practice: true)
   expect screen.contains(
     "C dead      step 2, replace valve C         it plays          still silent"
   )
@@ -158,8 +156,10 @@ test "a swap can rule a fault out, and only a console's valves are spoken of as 
 
 test "a slip between v and another action's key gives no answer, and costs nothing" {
   keys = each("mv", "vr", "mh", "vh", "IV", "vM", "vs", "VS")
-  expect practice_after(keys, job: 10_000).contains("What next? That was another action's key")
-  expect practice_after("{keys}e", job: 10_000) == practice_after("e", job: 10_000)
+  expect screen_after(keys, job: 10_000, is_practice: true)
+    .contains("What next? That was another action's key")
+  expect screen_after("{keys}e", job: 10_000, is_practice: true)
+    == screen_after("e", job: 10_000, is_practice: true)
 }
 
 test "the question about a valve stays open after a wrong key, until it's canceled" {
@@ -172,17 +172,18 @@ test "the question about a valve stays open after a wrong key, until it's cancel
 
 test "an answer stays up as a hint does, and each takes the other's place" {
   for keys in ["v", "v{escape}", "vk", "vm", "mh", "m{escape}"] {
-    expect practice_after("vd{keys}").contains("D dead is still a suspect")
+    expect screen_after("vd{keys}", is_practice: true).contains("D dead is still a suspect")
   }
 
   for keys in ["h", "ve", "mb", escape] {
-    expect not practice_after("vd{keys}").contains("Valve D")
+    expect not screen_after("vd{keys}", is_practice: true).contains("Valve D")
   }
 
-  expect practice_after("hv").contains("Hint") and not practice_after("hvd").contains("Hint")
+  expect screen_after("hv", is_practice: true).contains("Hint")
+    and not screen_after("hvd", is_practice: true).contains("Hint")
 }
 
-expect practice_after("").lines()[23]
+expect key_line_of(screen_after("", is_practice: true))
   == "m measure  i inject  r replace  h hint  v valve  s give up  ? help  q quit"
 
 // A radio has at most 11 valves and 18 faults, and a test leaves at least one valve.

@@ -1,14 +1,14 @@
 // Types s and y with a question open. Job 10000 hides Y dead, and job 30000 hides D dead.
 import /test/key_codes { enter }
 import ./catalog { JobNumber }
-import ./player { Player }
+import ./player { Player, header_of, player_after, prompt_of }
 
 const nothing_done = "What next? That was another action's key, so nothing was done."
 
 test "s closes an action's question, so y then does nothing" {
   (keys, yes) = each(("rs", "y"), ("ms", "y"), ("is", "y"), ("RS", "Y"))
   var player = Player.new(30_000)
-  expect player.type_keys(keys).lines()[22] == nothing_done
+  expect prompt_of(player.type_keys(keys)) == nothing_done
 
   screen = player.type_keys(yes)
   for text in ["The customer says", "Bench time 0 min", "What next?"] {
@@ -37,7 +37,7 @@ test "once s has closed a question, s and y give up" {
 
 test "s closes the question about a valve, and the hint stays up" {
   var player = Player.new(30_000, is_practice: true)
-  expect player.type_keys("hvs").lines()[22] == nothing_done
+  expect prompt_of(player.type_keys("hvs")) == nothing_done
 
   screen = player.type_keys("y")
   expect screen.contains("Hint: measure at B") and screen.contains("What next?")
@@ -53,7 +53,7 @@ test "in a replay, s is just a wrong key" {
 
 // The bench time in the header.
 fn time_shown(screen: Str) -> Text {
-  screen.lines()[0].cut_text("Bench time").1 else panic("it isn't the bench")
+  header_of(screen).cut_text("Bench time").1 else panic("it isn't the bench")
 }
 
 // These take steps, ask the coach and make mistakes, but can't leave the bench.
@@ -66,8 +66,7 @@ test "s and y cost no bench time, whatever was typed before them" (
   set_time_limit(120s)
   earlier = choices.map(choice => "{Char(earlier_keys[choice % earlier_keys.size])}").join("")
   for (is_practice, start) in [(false, ""), (true, ""), (false, "sy{enter}t")] {
-    var player = Player.new(number, is_practice)
-    _ = player.type_keys(start + earlier)
+    player = player_after(start + earlier, number, is_practice)
     for last_key in ["m", "i", "r", "v", "s", "h"] {
       var twin = copy player
       before = time_shown(twin.type_keys(last_key))

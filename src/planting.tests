@@ -1,15 +1,8 @@
 // Plants faults with p, by the keys. Job 10000 hides Y dead, and job 30000 hides D dead.
 import /test/key_codes { backspace, end, enter, escape, right }
-import ./catalog { JobNumber }
-import ./player { Player, unwrapped }
+import ./player { Player, player_after, prompt_of, to_page, unwrapped }
 
 const question = "Plant the fault in which valve?"
-
-fn at_page(job: JobNumber, job_keys: Str, page: Size, seed: Int = 1) -> Player {
-  var player = Player.new(job, seed: seed)
-  _ = player.type_keys(job_keys + enter + right.repeat(page))
-  player
-}
 
 // Types the keys, and expects all of these on the screen.
 fn check(edit player: Player, keys: Str, texts: [Str]) {
@@ -19,7 +12,7 @@ fn check(edit player: Player, keys: Str, texts: [Str]) {
 }
 
 test "p and a letter start a retry with the fault in that valve" {
-  var player = at_page(10_000, "mbmyry", 2, each(0..6))
+  var player = player_after(to_page("mbmyry", 2), job: 10_000, seed: each(0..6))
   check(edit player, "p", ["Step 2 of 3", "{question} (C D E Y)"])
   check(edit player, "d", ["Retry", "Bench time 3 min", "4 suspects left: C D E Y dead"])
   check(edit player, "h", ["1 measure at B clear signal", "Hint: inject at D"])
@@ -31,8 +24,8 @@ test "p and a letter start a retry with the fault in that valve" {
 }
 
 test "the valve that was at fault can be named again" {
-  var player = at_page(10_000, "mbmyry", 2, each(0..6))
-  var other = at_page(10_000, "mbmyry", 2)
+  var player = player_after(to_page("mbmyry", 2), job: 10_000, seed: each(0..6))
+  var other = player_after(to_page("mbmyry", 2), job: 10_000)
   expect player.type_keys("py") == other.type_keys(each("pd", "t"))
   check(edit player, "my", ["2 measure at Y no voltage"])
   check(edit player, "ry", ["It plays!", "Bench time 15 min"])
@@ -40,7 +33,7 @@ test "the valve that was at fault can be named again" {
 }
 
 test "on the opening page or the summary, p keeps no steps" {
-  var player = at_page(30_000, "sy", 0)
+  var player = player_after(to_page("sy", 0))
   fresh: List<Str> = ["Retry", "The customer says", "Bench time 0 min", "18 suspects: "]
   check(edit player, "PY", fresh)
   check(edit player, "h", ["Hint: measure at B"])
@@ -54,10 +47,10 @@ test "on the opening page or the summary, p keeps no steps" {
 
 test "the choice is for that one retry alone" {
   set_time_limit(120s)
-  var player = at_page(30_000, "sy", 0), endings = Set<Text>()
+  var player = player_after(to_page("sy", 0)), endings = Set<Text>()
   plant = each("py", "pysy{enter}{end}pw")
   for _ in 0..200 {
-    endings.add(player.type_keys("{plant}sy{enter}{end}tsy").lines()[22])
+    endings.add(prompt_of(player.type_keys("{plant}sy{enter}{end}tsy")))
     if endings.size == 18 { break }
     _ = player.type_keys(enter)
   }
@@ -71,7 +64,7 @@ test "a valve that can be dead or shorted may be either" {
   set_time_limit(120s)
   var seen = Set<Bool>()
   for seed in 0..10 {
-    var player = at_page(30_000, "mamdrd", 2, seed)
+    var player = player_after(to_page("mamdrd", 2), seed: seed)
     check(edit player, "pc", ["1 measure at A clear signal", "13 suspects left"])
     check(edit player, "mc", ["2 measure at C no signal"])
     screen = unwrapped(player.type_keys("mx"))
@@ -86,7 +79,7 @@ test "a valve that can be dead or shorted may be either" {
 }
 
 test "a wrong key leaves the question open, until it's canceled" {
-  var player = at_page(10_000, "mbmyry", 1)
+  var player = player_after(to_page("mbmyry", 1), job: 10_000)
   page = player.type_keys(each("", "vd"))
   asked = player.type_keys("p")
   for key in "ztnqvV?m".chars {
@@ -98,25 +91,26 @@ test "a wrong key leaves the question open, until it's canceled" {
 }
 
 test "once the page is turned, a letter starts nothing" {
-  var player = at_page(10_000, "mbmyry", 1), other = at_page(10_000, "mbmyry", 2)
+  var player = player_after(to_page("mbmyry", 1), job: 10_000)
+  var other = player_after(to_page("mbmyry", 2), job: 10_000)
   page = other.type_keys("")
   expect player.type_keys("p" + right) == page and player.type_keys("d") == page
 }
 
 test "p is a wrong key while v's question is open" {
-  var player = at_page(10_000, "mbmyry", 1)
+  var player = player_after(to_page("mbmyry", 1), job: 10_000)
   check(edit player, "vp", ["Ask about which valve?", "This set has no 'p'."])
   check(edit player, "d", ["Replay", "Step 1 of 3", "D dead is still a suspect"])
 }
 
 test "a valve that the kept steps rule out is refused, and another can be named" {
-  var player = at_page(10_000, "mbmyry", 2)
+  var player = player_after(to_page("mbmyry", 2), job: 10_000)
   check(edit player, "pa", ["Step 2 of 3", "{question} (C D E Y) Kept steps rule out A."])
   check(edit player, "crc", ["Retry", "It plays!"])
 }
 
 test "the longest question fits, with its complaint and an answer" {
-  var player = at_page(30_000, "rard", 1)
+  var player = player_after(to_page("rard", 1))
   check(edit player, "vepk", ["Valve E", "(A B C D E F G W X Y Z) This set has no 'k'."])
   check(edit player, right + "vepa", ["Valve E", "(B C D E F G W X Y Z) Kept steps rule out A."])
 }

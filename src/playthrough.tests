@@ -2,7 +2,7 @@
 // the values that the screens are given, and this checks what's made of those.
 import /test/key_codes { backspace, enter, escape, left, page_down, page_up }
 import ./catalog { JobNumber, Order, order }
-import ./player { Player, keys_for, unwrapped }
+import ./player { Player, above_prompt, keys_for, player_after, prompt_of, unwrapped }
 import ./radio { Block, Fault, Radio, Test }
 import ./samples { all_tests }
 import ./words { fault_text, letter, letters, reading_text, suspects_text, test_text }
@@ -336,7 +336,7 @@ test "a slip onto another action's key is free, whatever was meant and typed aro
     fumbles: List<Text> = ["", action, action.upper_ascii(), "k", "q"]
     slips = "miMIrRsS".char_list().filter(key => "{key.lower_ascii()}" != action)
 
-    before = player.type_keys("").lines()[..22].join("\n")
+    before = above_prompt(player.type_keys(""))
     screen =
       player.type_keys("{action}{fumbles[fumble % fumbles.size]}{slips[slip % slips.size]}{target}")
     expect screen.starts_with(before) and screen.contains("What next?")
@@ -383,7 +383,7 @@ fn check_coach(edit player: Player, job: Order, taken: [Test], choice: u8) {
   expect player.type_keys(escape) == before
 
   for screen in [before, hint, answer] {
-    expect screen.lines()[22] == "What next?" and not screen.contains("…")
+    expect prompt_of(screen) == "What next?" and not screen.contains("…")
     expect screen.contains("└────W")  // This is the diagram's last row.
     if taken.last() is some(test) {
       check_latest_entry(single_spaced(screen), job, taken)
@@ -455,8 +455,7 @@ test "a retry agrees with the fault that it had before its first new test" (
 
 // Plays the retry that these keys start, through to its summary. `job` has the retry's fault.
 fn check_retry(job: Order, seed: Int, keys: Str, kept: [Test], choices: [(u8, u8)]) {
-  var player = Player.new(job.number, seed: seed), taken = copy kept
-  _ = player.type_keys(keys)
+  var player = player_after(keys, job.number, seed: seed), taken = copy kept
   check_practice(edit player, job, edit taken, choices)
   taken.push(:replace(job.fault.block()))
   expect player.type_keys("r{letter(job.radio, job.fault.block())}").contains("It plays!")

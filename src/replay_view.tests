@@ -1,18 +1,12 @@
 import /test/key_codes { backspace, end, enter, escape, home, left, right }
 import ./catalog { JobNumber }
-import ./player { Player, unwrapped }
-
-// Job 30000 has seven stages, A to G. Its fault is that valve D is dead.
-fn replay_page(job_keys: Str, number: Size, job: JobNumber = 30_000) -> Text {
-  var player = Player.new(job)
-  player.type_keys(job_keys + enter + right.repeat(number))
-}
+import ./player { Player, console_rows, screen_after, to_page, unwrapped }
 
 test "a step shows the suspects left, and a more informative test beside the chosen one" {
-  lines = replay_page("mwmbrd", 2).lines().map(line => Text(line))
+  lines = screen_after(to_page("mwmbrd", 2)).lines().map(line => Text(line))
   expect lines[4]
     == "│ (A)-│       │ (B)-│ ✓ │ (C)?│   │ (D)?│   │ (E)?│   │ (F)?│   │ (G)?│    \\|"
-  expect lines[14..23].join("\n") == """
+  expect lines[console_rows..lines.size - 1].join("\n") == """
     ╭ Step 2 of 3: measure at B, clear signal ─────────────────────────────────────╮
     │ Useful. It cleared 8 of 17 suspects.                                         │
     │ 9 suspects left: C D E F G X dead, or C F G shorted                          │
@@ -25,28 +19,35 @@ test "a step shows the suspects left, and a more informative test beside the cho
     """
 }
 
-expect replay_page("rd", 0).contains("18 suspects: A B C D E F G W X Y Z dead, or A B C D E F G")
-expect replay_page("rd", 1).contains("Lucky.")
-expect replay_page("mbrd", 1).contains("Well chosen")
-expect replay_page("mbmbrd", 2).contains("Wasted. All 9 suspects would have given the same reading")
-expect replay_page("mcmdrd", 3).contains("Repaired. Your tests had ruled out every other valve.")
-expect replay_page("mcmdmard", 3).contains("Better: replace valve D")
-expect replay_page("mbicmdrd", 4).contains("As good, and quicker: measure at X")
+expect screen_after(to_page("rd", 0))
+  .contains("18 suspects: A B C D E F G W X Y Z dead, or A B C D E F G")
+
+expect screen_after(to_page("rd", 1)).contains("Lucky.")
+expect screen_after(to_page("mbrd", 1)).contains("Well chosen")
+
+expect screen_after(to_page("mbmbrd", 2))
+  .contains("Wasted. All 9 suspects would have given the same reading")
+
+expect screen_after(to_page("mcmdrd", 3))
+  .contains("Repaired. Your tests had ruled out every other valve.")
+
+expect screen_after(to_page("mcmdmard", 3)).contains("Better: replace valve D")
+expect screen_after(to_page("mbicmdrd", 4)).contains("As good, and quicker: measure at X")
 
 test "the summary adds up the waste, and shows an old hand's way" {
-  summary = replay_page("mcmcrard", 5)
+  summary = screen_after(to_page("mcmcrard", 5))
   expect summary.contains("You repaired it in 26 min and 4 steps, with 2 wasted (13 min).")
   expect summary.contains("takes 21 min: measure at B, measure at D,")
 }
 
 test "after giving up, the summary says what to try next" {
-  expect replay_page("sy", 1)
+  expect screen_after(to_page("sy", 1))
     .contains("after 0 min and 0 steps, with none wasted. With 18 suspects")
-  expect replay_page("mcmdsy", 3).contains("next step was to replace valve D.")
+  expect screen_after(to_page("mcmdsy", 3)).contains("next step was to replace valve D.")
 }
 
 test "there's no replay until the job is over" {
-  expect replay_page("mc", 1).contains("What next?")
+  expect screen_after(to_page("mc", 1)).contains("What next?")
 }
 
 test "the pages stop at each end" {
@@ -74,7 +75,7 @@ test "no page of any replay is cut short" (number: JobNumber, choices: [(u8, u8)
 }
 
 test "a guessed swap isn't praised, even when no test would have told more" {
-  page = replay_page("mcidryrc", 4, job: 30_054)
+  page = screen_after(to_page("mcidryrc", 4), job: 30_054)
   expect page.contains("Lucky.") and page.contains("2 suspects left")
   for praise in ["Well chosen", "More informative", "As good"] { expect not page.contains(praise) }
   expect charts(page) == """
@@ -84,36 +85,38 @@ test "a guessed swap isn't praised, even when no test would have told more" {
     Leaves 1.5 valves on average, 10 min   Leaves 1.8 valves on average, 3 min
     """
 
-  injection = replay_page("mcidryrc", 2, job: 30_054)
+  injection = screen_after(to_page("mcidryrc", 2), job: 30_054)
   expect injection.contains("Well chosen") and injection.contains("Leaves 3.3 valves")
 }
 
 test "the summary calls a repair a lucky guess only if it was one" {
-  expect replay_page("mcidryrc", 5, job: 30_054).contains("it was a lucky guess.")
-  expect not replay_page("mcmdrd", 4).lower_ascii().contains("luck")
+  expect screen_after(to_page("mcidryrc", 5), job: 30_054).contains("it was a lucky guess.")
+  expect not screen_after(to_page("mcmdrd", 4)).lower_ascii().contains("luck")
 }
 
-// The charts on a console's step page, with each row trimmed.
+// The charts on a console's step page, with each row trimmed. They fill the five rows below the
+// title, the verdict and the suspects.
 fn charts(page: Str) -> Text {
-  rows = page.lines()[17..22].map(line => Text(line.replace("│", "").trim()))
+  top = console_rows + 3
+  rows = page.lines()[top..top + 5].map(line => Text(line.replace("│", "").trim()))
   rows.filter(row => not row.is_empty()).join("\n")
 }
 
 test "a swap at the start leaves far more valves than a measurement" {
-  expect replay_page("mrrd", 1).contains("Lucky.")
-  expect charts(replay_page("mrrd", 1)) == """
+  expect screen_after(to_page("mrrd", 1)).contains("Lucky.")
+  expect charts(screen_after(to_page("mrrd", 1))) == """
     Your choice: replace valve D           More informative: measure at B
     still silent ■■■■■■■■■■ 10             clear signal ■■■■■■ 6
     it plays     ■ 1                       no signal    ■■■■■ 5
     Leaves 9.0 valves on average, 10 min   faint signal ■■ 2
     Leaves 5.2 valves on average, 3 min
     """
-  expect replay_page("mrrd", 2).contains("You repaired it in 10 min and 1 step")
-  expect replay_page("mrrd", 2).contains("lucky guess")
+  expect screen_after(to_page("mrrd", 2)).contains("You repaired it in 10 min and 1 step")
+  expect screen_after(to_page("mrrd", 2)).contains("lucky guess")
 }
 
 test "a test that's sure to settle the valve is well chosen" {
-  page = replay_page("maierymfsy", 4, job: 30_001)
+  page = screen_after(to_page("maierymfsy", 4), job: 30_001)
   expect page.contains("Useful. It cleared 2 of 3 suspects.")
   expect charts(page) == """
     Your choice: measure at F              Well chosen
@@ -124,51 +127,52 @@ test "a test that's sure to settle the valve is well chosen" {
 }
 
 test "it beats a quicker one that may not" {
-  expect charts(replay_page("maierymysy", 4, job: 30_001)) == """
+  expect charts(screen_after(to_page("maierymysy", 4), job: 30_001)) == """
     Your choice: measure at Y              More informative: measure at F
     full voltage ■■ 2                      no signal    ■ 1
     low voltage  ■ 1                       clear signal ■ 1
     Leaves 1.7 valves on average, 2 min    Leaves 1.0 valves on average, 3 min
     """
-  expect replay_page("maierymysy", 5, job: 30_001).contains("next step was to measure at F.")
+  expect screen_after(to_page("maierymysy", 5), job: 30_001)
+    .contains("next step was to measure at F.")
 }
 
 test "the verdict counts faults, and the charts and the old hand count valves" {
-  expect replay_page("mcmdrd", 1).contains("It cleared 14 of 18 suspects.")
-  expect charts(replay_page("mcmdrd", 1)) == """
+  expect screen_after(to_page("mcmdrd", 1)).contains("It cleared 14 of 18 suspects.")
+  expect charts(screen_after(to_page("mcmdrd", 1))) == """
     Your choice: measure at C              More informative: measure at B
     no signal    ■■■■■■■ 7                 clear signal ■■■■■■ 6
     clear signal ■■■■ 4                    no signal    ■■■■■ 5
     faint signal ■■■■ 4                    faint signal ■■ 2
     Leaves 5.7 valves on average, 3 min    Leaves 5.2 valves on average, 3 min
     """
-  expect charts(replay_page("mcmdrd", 3)) == """
+  expect charts(screen_after(to_page("mcmdrd", 3))) == """
     Your choice: replace valve D
     it plays     ■ 1
     Leaves 1.0 valves on average, 10 min
     """
 
-  summary = replay_page("mcmdrd", 4)
+  summary = screen_after(to_page("mcmdrd", 4))
   expect summary.contains("takes 21 min: measure at B, measure at D, ")
   expect summary.contains("measure at X, measure at C, replace valve D.")
 }
 
 test "a kitchen set has one fault to a valve" {
-  page = replay_page("mbsy", 1, job: 10_000)
+  page = screen_after(to_page("mbsy", 1), job: 10_000)
   for text in ["no signal    ■■■■ 4", "clear signal ■■■■ 4", "Leaves 4.0 valves", "Well chosen"] {
     expect page.contains(text)
   }
 
-  summary = replay_page("mbsy", 2, job: 10_000)
+  summary = screen_after(to_page("mbsy", 2), job: 10_000)
   expect summary.contains("takes 18 min: measure at B, inject at D, ")
   expect summary.contains("measure at Y, replace valve Y.")
 }
 
 // No line of a chart is longer.
-expect replay_page("rwrwsy", 2).contains("│ Leaves 10.0 valves on average, 10 min ")
+expect screen_after(to_page("rwrwsy", 2)).contains("│ Leaves 10.0 valves on average, 10 min ")
 
 test "the first page explains the bars, and still has room for the marks" {
-  page = replay_page("rd", 0)
+  page = screen_after(to_page("rd", 0))
   expect page.contains("many valves each reading would have left") and not page.contains("…")
   expect page.contains("(A)! the fault")
 }
@@ -283,18 +287,18 @@ test "a retry agrees with a kept swap, has its own replay, and can be retried in
   }
 
   expect seen.keys().sorted() == ["A dead", "B dead", "C dead", "C shorted"]
-  expect replay_page("sy", 1, job: 30_054).contains("valve C, in the mixer, was shorted")
+  expect screen_after(to_page("sy", 1), job: 30_054).contains("valve C, in the mixer, was shorted")
 }
 
 test "averages that differ, but would read alike, are both shown to two places" {
-  page = replay_page("rzmbsy", 2, job: 30_418)
+  page = screen_after(to_page("rzmbsy", 2), job: 30_418)
   expect page.contains("Your choice: measure at B              More informative: measure at C")
   expect page.contains(
     "Leaves 4.82 valves on average, 3 min   Leaves 4.76 valves on average, 3 min"
   )
   expect not page.contains("…")
 
-  other = replay_page("iaiesy", 2)
+  other = screen_after(to_page("iaiesy", 2))
   expect other.contains("Your choice: inject at E               More informative: measure at B")
   expect other.contains(
     "Leaves 4.94 valves on average, 3 min   Leaves 4.88 valves on average, 3 min"
@@ -302,10 +306,10 @@ test "averages that differ, but would read alike, are both shown to two places" 
 }
 
 test "every other average keeps one place" {
-  first = replay_page("rzmbsy", 1, job: 30_418)
+  first = screen_after(to_page("rzmbsy", 1), job: 30_418)
   expect first.contains("Leaves 9.5 valves") and first.contains("Leaves 5.2 valves")
 
-  equal = replay_page("mcmdry", 2, job: 10_000)
+  equal = screen_after(to_page("mcmdry", 2), job: 10_000)
   expect equal.contains("Your choice: measure at D              As good, and quicker: measure at Y")
   expect equal.contains(
     "Leaves 1.7 valves on average, 3 min    Leaves 1.7 valves on average, 2 min"

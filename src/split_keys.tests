@@ -1,12 +1,11 @@
 // Types keys that arrive in pieces. A Player's input stops after each call, as if the link had held
 // up the rest. Job 30000 hides D dead.
 import /test/key_codes { enter, escape, home, left, page_down }
-import ./player { Player }
+import ./player { Player, header_of, player_after }
 
 test "an arrow that breaks off cancels an action, so its late piece isn't charged" {
   (action, front, rest) = each(("r", "\x1b[", "D"), ("r", "\x1bO", "D"), ("m", "\x1b[", "C"))
-  var player = Player.new(30_000)
-  _ = player.type_keys(action + front)
+  var player = player_after(action + front)
   screen = player.type_keys(rest)
   for text in ["The customer says", "Bench time 0 min", "What next?"] {
     expect screen.contains(text)
@@ -64,28 +63,22 @@ fn arrows() -> List<Text> {
 // Home, Page Down, F2 in two forms, and a key that the program has no name for.
 const other_keys: List<Text> = [home, page_down, "\x1bOQ", "\x1b[[B", "\x1b[E"]
 
-fn practice_after(keys: Str) -> Player {
-  var player = Player.new(30_000, is_practice: true)
-  _ = player.type_keys(keys)
-  player
-}
-
 // What would be on the screen after these pieces.
-fn screen_after(take player: Player, pieces: [Str]) -> Text {
+fn screen_if_typed(take player: Player, pieces: [Str]) -> Text {
   for piece in pieces { _ = player.type_keys(piece) }
   player.type_keys("")
 }
 
 test "wherever an arrow is split, it takes no step and starts no retry" {
   set_time_limit(120s)
-  player = practice_after(each(questions + pauses))
+  player = player_after(each(questions + pauses), is_practice: true)
 
   // The header has the bench time, and says whether this is a retry.
-  header = Text(screen_after(player, []).lines()[0])
+  header = header_of(screen_if_typed(player, []))
   for arrow in arrows() {
     for cut in 1..arrow.size {
-      screen = screen_after(player, [arrow[..cut], arrow[cut..]])
-      expect screen.lines()[0] == header
+      screen = screen_if_typed(player, [arrow[..cut], arrow[cut..]])
+      expect header_of(screen) == header
     }
   }
 }
@@ -93,16 +86,16 @@ test "wherever an arrow is split, it takes no step and starts no retry" {
 test "any key that breaks off does to a question what Esc does, and otherwise nothing" {
   set_time_limit(120s)
   keys = each(questions + pauses)
-  player = practice_after(keys)
-  expected = screen_after(player, [if questions.has(keys) { escape } else { "" }])
+  player = player_after(keys, is_practice: true)
+  expected = screen_if_typed(player, [if questions.has(keys) { escape } else { "" }])
   for key in arrows() + other_keys {
-    for cut in 2..key.size { expect screen_after(player, [key[..cut]]) == expected }
+    for cut in 2..key.size { expect screen_if_typed(player, [key[..cut]]) == expected }
   }
 }
 
 test "a whole key that has no use changes nothing, even with a question open" {
-  player = practice_after(each(questions))
+  player = player_after(each(questions), is_practice: true)
   for key in ["\x1b[1;5D", "\x1b[[B", "\x1bOQ", "\x1b[E", "\x1bOE", "\x1b[99~"] {
-    expect screen_after(player, [key]) == screen_after(player, [])
+    expect screen_if_typed(player, [key]) == screen_if_typed(player, [])
   }
 }

@@ -1,5 +1,5 @@
 import /test/key_codes { backspace, end, enter, escape, left, right }
-import ./player { Player, unwrapped }
+import ./player { Player, above_prompt, header_of, key_line_of, unwrapped }
 
 test "a small terminal gets a notice, and the job waits until it's larger" {
   var player = Player.new(30_000)
@@ -21,7 +21,7 @@ test "n leads to another job, but only when this one is over" {
   first = player.type_keys("1")
   expect player.type_keys("n").contains("What next?")
   expect player.type_keys(each("syn", "sy{enter}n")).contains("Which will you take?")
-  expect player.type_keys("1").lines()[0] != first.lines()[0]
+  expect header_of(player.type_keys("1")) != header_of(first)
 }
 
 test "a job that's done with Caps Lock on can be left with it on" {
@@ -122,7 +122,7 @@ test "p turns practice on and off for the sets that are picked from then on" {
   var player = Player.new(none)
   expect player.type_keys("").contains("Practice is off")
   expect player.type_keys("p").contains("Practice is on")
-  header = Text(player.type_keys("3").lines()[0])
+  header = header_of(player.type_keys("3"))
   expect header.starts_with(" Practice · Job 3") and header.contains("console")
   expect player.type_keys("syn").contains("Practice is on")
 
@@ -143,7 +143,7 @@ test "a number gives the same job in practice, and the menu is left with practic
 test "t puts the radio back on the bench, as practice, just before the page's step" {
   var player = Player.new(30_000)
   page = player.type_keys("mcmdrd{enter}" + right.repeat(2))
-  expect page.lines()[23]
+  expect key_line_of(page)
     == "right next  left back  v valve  p plant  t retry  n new job  ? help  q quit"
 
   screen = player.type_keys(each("t", "T"))
@@ -175,20 +175,20 @@ test "every page's key line shows p, and leaves out End only where there's no ro
   var player = Player.new(30_000)
   player.session.resize((columns, 24))
   common = "v valve  p plant  t retry  n new job  ? help  q quit"
-  expect player.type_keys("mcrd{enter}").lines()[23] == "right next  end summary  {common}"
+  expect key_line_of(player.type_keys("mcrd{enter}")) == "right next  end summary  {common}"
   for _ in 0..2 {
-    expect player.type_keys(right).lines()[23]
+    expect key_line_of(player.type_keys(right))
       == "right next  {if columns >= 88 { "end summary  " } else { "" }}left back  {common}"
   }
 
-  expect player.type_keys(each("v", "p")).lines()[23]
+  expect key_line_of(player.type_keys(each("v", "p")))
     == "escape cancel  right next  end summary  left back"
-  expect player.type_keys(backspace + end).lines()[23] == "left back  home start  {common}"
+  expect key_line_of(player.type_keys(backspace + end)) == "left back  home start  {common}"
 }
 
 test "at the bench, p is a wrong key" {
   var player = Player.new(30_000, is_practice: each(false, true))
-  before = player.type_keys("").lines()[..22].join("\n")
+  before = above_prompt(player.type_keys(""))
   for key in ["p", "d"] {
     screen = player.type_keys(key)
     expect screen.starts_with(before) and screen.contains("What next? Press m, i or r first")
