@@ -1,6 +1,6 @@
 import /test/key_codes { backspace, escape, page_up }
 import ./catalog
-import ./player { Player, key_line_of, player_after, screen_after }
+import ./player { Player, key_line_of, player_after, prompt_of, screen_after }
 
 test "each reading goes in the notebook, and the time adds up" {
   screen = screen_after("mbIAmxra")
@@ -54,6 +54,20 @@ test "a slip onto another action's key does nothing, and the prompt says so" {
   later = player.type_keys("mmke")
   expect later.contains("1  measure at E     no signal     3 min")
   expect later.contains("Bench time 3 min")
+}
+
+test "a question's own key clears the complaint, and leaves the question open" {
+  var player = Player.new(30_000)
+  question = "Replace which valve? (A B C D E F G W X Y Z)"
+  expect prompt_of(player.type_keys("rk")) == "{question} This set has no 'k'."
+  expect prompt_of(player.type_keys("r")) == question
+}
+
+test "after an injection into a supply is refused, another point can be named" {
+  var player = Player.new(30_000)
+  expect prompt_of(player.type_keys("iw")).ends_with("Not into a power supply.")
+  screen = player.type_keys("a")
+  expect screen.contains("1  inject at A") and screen.contains("Bench time 3 min")
 }
 
 test "the repair ends the job, and nothing is charged after it" {

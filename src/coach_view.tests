@@ -1,5 +1,5 @@
 import /test/key_codes { backspace, escape, page_up }
-import ./player { Player, above_prompt, console_rows, key_line_of, screen_after }
+import ./player { Player, above_prompt, console_rows, key_line_of, prompt_of, screen_after }
 
 // The letters of the valves that have this sign on the diagram.
 fn marked(screen: Str, sign: Str) -> Text {
@@ -31,6 +31,25 @@ test "the coach judges the last step, and marks what it cleared" {
 test "the coach leaves when the job is over" {
   screen = screen_after(each("mbrd", "mbsy"), is_practice: true)
   expect not screen.contains("suspect") and marked(screen, "?") == "" and marked(screen, "!") == "D"
+}
+
+test "the price list and its key to the signs are shown where the coach leaves room" {
+  (keys, rows_for_prices, rows_for_signs) = each(("", 24, 26), ("h", 27, 29))
+  for rows in 24..=30 {
+    var player = Player.new(30_000, is_practice: true)
+    player.session.resize((80, rows))
+    screen = player.type_keys(keys)
+    expect screen.contains("Measure a voltage") == (rows >= rows_for_prices)
+    expect screen.contains("↓ marks an injection") == (rows >= rows_for_signs)
+  }
+}
+
+test "a new valve says so, unless it has a mark to show" {
+  expect screen_after("ra").contains("A new")
+
+  var player = Player.new(30_000, is_practice: true)
+  expect marked(player.type_keys("ra"), "-") == "A"
+  expect player.type_keys("mb").contains("A new")
 }
 
 test "the newest reading stays in view while the notebook is scrolled back" {
@@ -168,6 +187,14 @@ test "the question about a valve stays open after a wrong key, until it's cancel
   expect player.type_keys("vz").contains("which valve? (A B C D E W X Y) This set has no 'z'.")
   expect player.type_keys("vkq?").contains("which valve?") and not player.session.has_quit()
   expect player.type_keys(each(escape, backspace)) == start
+}
+
+test "v again clears the complaint, and leaves its question open" {
+  var player = Player.new(30_000, is_practice: true)
+  question = "Ask about which valve? (A B C D E F G W X Y Z)"
+  expect prompt_of(player.type_keys("vk")) == "{question} This set has no 'k'."
+  expect prompt_of(player.type_keys("v")) == question
+  expect player.type_keys("d").contains("Valve D")
 }
 
 test "an answer stays up as a hint does, and each takes the other's place" {

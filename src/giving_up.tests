@@ -1,9 +1,20 @@
-// Types s and y with a question open. Job 10000 hides Y dead, and job 30000 hides D dead.
+// Types s, with and without a question open. Job 10000 hides Y dead, and job 30000 hides D dead.
 import /test/key_codes { enter }
 import ./catalog { JobNumber }
-import ./player { Player, header_of, player_after, prompt_of }
+import ./player { Player, above_prompt, header_of, player_after, prompt_of, screen_after }
 
 const nothing_done = "What next? That was another action's key, so nothing was done."
+
+test "after s, another key just means no" {
+  is_practice = each(false, true)
+  var player = player_after("s", is_practice: is_practice)
+  screen = player.type_keys(each("q", "?", "m", "s", "h", "v"))
+  expect screen == screen_after("", is_practice: is_practice) and prompt_of(screen) == "What next?"
+  expect not player.session.has_quit()
+
+  // That key began nothing, so there's no question for the next one to answer.
+  expect above_prompt(player.type_keys(each("d", "y"))) == above_prompt(screen)
+}
 
 test "s closes an action's question, so y then does nothing" {
   (keys, yes) = each(("rs", "y"), ("ms", "y"), ("is", "y"), ("RS", "Y"))

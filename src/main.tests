@@ -38,6 +38,16 @@ test "it says so if there's no terminal" {
   expect main() == 1 and Log.lines.any(line => line.contains("can't use the terminal"))
 }
 
+test "a job that isn't a number in range is refused" {
+  (job, message) = each(
+    ("9999", "dead-stage: JOB: must be from 10000 to 39999 (see --help)"),
+    ("40000", "dead-stage: JOB: must be from 10000 to 39999 (see --help)"),
+    ("abc", "dead-stage: JOB has to be an integer (see --help)"),
+  )
+  Env.arguments = [job]
+  expect main() == 2 and Log.lines == [message]
+}
+
 test "--practice starts with practice on, with or without a job number" {
   run_as_written()
 

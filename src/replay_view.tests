@@ -1,6 +1,6 @@
 import /test/key_codes { backspace, end, enter, escape, home, left, right }
 import ./catalog { JobNumber }
-import ./player { Player, console_rows, screen_after, to_page, unwrapped }
+import ./player { Player, console_rows, player_after, screen_after, to_page, unwrapped }
 
 test "a step shows the suspects left, and a more informative test beside the chosen one" {
   lines = screen_after(to_page("mwmbrd", 2)).lines().map(line => Text(line))
@@ -228,6 +228,26 @@ test "the replay's question takes wrong keys, and is canceled, as the bench's is
   expect not player.type_keys("v").contains("has no") and not player.session.has_quit()
   expect player.type_keys(each(escape, backspace)) == answered
   expect player.type_keys(escape) == page
+}
+
+test "Backspace cancels an open question, and otherwise turns the page back" {
+  var player = player_after("mcmdrd{enter}  ")
+  screen = player.type_keys("vep{backspace}")
+  expect screen.contains("Step 2 of 3") and screen.contains("Valve E")
+  expect not screen.contains("which valve?")
+
+  earlier = player.type_keys(backspace)
+  expect earlier.contains("Step 1 of 3") and earlier.contains("Your choice: measure at C")
+  expect not earlier.contains("Valve E")
+}
+
+test "a new valve says so on every page where it has no mark to show" {
+  expect screen_after(to_page("rambrd", 1)).contains("(A)-")
+  for page in 2..=4 {
+    screen = screen_after(to_page("rambrd", page))
+    expect screen.contains("A new") and not screen.contains("D new")
+    expect screen.contains("(D)!") == (page >= 3)
+  }
 }
 
 // The letter of the faulty valve, on a screen that names it.

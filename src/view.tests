@@ -1,5 +1,5 @@
 import /test/key_codes { backspace, end, enter, escape, left, right }
-import ./player { Player, above_prompt, header_of, key_line_of, unwrapped }
+import ./player { Player, above_prompt, header_of, key_line_of, player_after, unwrapped }
 
 test "a small terminal gets a notice, and the job waits until it's larger" {
   var player = Player.new(30_000)
@@ -7,6 +7,21 @@ test "a small terminal gets a notice, and the job waits until it's larger" {
   expect player.type_keys("ma").contains("needs 80 columns and 24 rows")
   player.session.resize((80, 24))
   expect player.type_keys("").contains("Bench time 0 min")
+}
+
+test "a question waits behind that notice, where only q does anything" {
+  var player = player_after("r")
+  player.session.resize((79, 24))
+  var quitter = copy player
+  _ = quitter.type_keys("q")
+  expect quitter.session.has_quit()
+
+  _ = player.type_keys("d")
+  player.session.resize((80, 24))
+  waiting = player.type_keys("")
+  expect waiting.contains("Replace which valve?") and waiting.contains("Bench time 0 min")
+  mended = player.type_keys("d")
+  expect mended.contains("It plays!") and mended.contains("Bench time 10 min")
 }
 
 test "the menu gives a job of the level that's picked" {
