@@ -46,11 +46,17 @@ test "no set has a letter that's also an action's key" {
   }
 }
 
-// How often each fault is hidden, in this many retries that keep `kept` steps.
-fn retried_faults(bench: Bench, kept: Size, tries: Size) -> Map<Fault, Int> {
+// How often each fault is hidden, in this many tries at a retry that keeps `kept` steps. If a
+// valve's letter is given, the fault is planted there.
+fn retried_faults(bench: Bench, kept: Size, tries: Size, valve: Char? = none) -> Map<Fault, Int> {
+  named = valve.map(key => block_named(bench.job.radio, key) else panic("the set has that valve"))
   var rng = random.new(1), counts = Map<Fault, Int>()
   for _ in 0..tries {
-    var retry = bench.retry(kept, edit rng)
+    var retry = match named {
+      some(block) => bench.plant(kept, block, edit rng) else continue
+      none => bench.retry(kept, edit rng)
+    }
+
     for key in "sy".chars { retry.press(key) }
     counts.increment(retry.job.revealed_fault() else panic("it was given up"))
   }
@@ -72,21 +78,8 @@ test "a retry hides each suspect about equally often, the old fault included" {
   expect retried_faults(typed("mbrd"), 0, 500).size == 18
 }
 
-// How often each fault is hidden, in this many tries at planting one in the valve with this letter.
-fn planted_faults(bench: Bench, kept: Size, key: Char, tries: Size) -> Map<Fault, Int> {
-  block = block_named(bench.job.radio, key) else panic("the set has that valve")
-  var rng = random.new(1), counts = Map<Fault, Int>()
-  for _ in 0..tries {
-    var retry = bench.plant(kept, block, edit rng) else continue
-    for answer in "sy".chars { retry.press(answer) }
-    counts.increment(retry.job.revealed_fault() else panic("it was given up"))
-  }
-
-  counts
-}
-
 test "a planted valve is dead or shorted about equally often" {
-  counts = planted_faults(typed("mamdrd"), 1, 'c', 2000)
+  counts = retried_faults(typed("mamdrd"), 1, 2000, valve: 'c')
   expect Set.of(counts.keys()) == Set.of([Fault.dead(:stage(:first_if)), Fault.shorted(:first_if)])
   expect counts.values().sum() == 2000
   expect counts.values().all(count => 930 <= count <= 1070)  // 1,000, give or take 22.
@@ -94,11 +87,11 @@ test "a planted valve is dead or shorted about equally often" {
 
 test "only a fault that fits the kept readings is planted" {
   // A short in E would have made the signal at C faint.
-  expect planted_faults(typed("mcmdrd"), 1, 'e', 50)
+  expect retried_faults(typed("mcmdrd"), 1, 50, valve: 'e')
     == Map.of_pairs([(Fault.dead(:stage(:detector)), 50)])
 
   // The clear signal came through B, and a new valve in A didn't help.
-  expect planted_faults(typed("mcmdrd"), 1, 'b', 50).is_empty()
-  expect planted_faults(typed("rard"), 1, 'a', 50).is_empty()
-  expect planted_faults(typed("rard"), 0, 'a', 50).size == 2
+  expect retried_faults(typed("mcmdrd"), 1, 50, valve: 'b').is_empty()
+  expect retried_faults(typed("rard"), 1, 50, valve: 'a').is_empty()
+  expect retried_faults(typed("rard"), 0, 50, valve: 'a').size == 2
 }

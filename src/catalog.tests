@@ -1,7 +1,7 @@
 import codec
 import sha256 { Sha256 }
 import ./radio { Block, Reading, Strength, Test }
-import ./samples { all_radios }
+import ./samples { all_radios, all_tests }
 
 // The reading as a technician would work it out: by carrying the signal through the set one stage
 // at a time. It calls none of the radio's own rules.
@@ -38,7 +38,7 @@ fn traced_reading(radio: Radio, fault: Fault, test: Test) -> Reading {
 
 test "every reading of every radio matches a trace of the signal" {
   for radio in all_radios() {
-    tests = radio.probes() + radio.blocks().map(block => Test.replace(block))
+    tests = all_tests(radio)
     for fault in radio.faults() {
       for test in tests {
         expect radio.reading(fault, test) == traced_reading(radio, fault, test)

@@ -4,7 +4,7 @@ import /test/key_codes { backspace, enter, escape, left, page_down, page_up }
 import ./catalog { JobNumber, Order, order }
 import ./player { Player, above_prompt, keys_for, player_after, prompt_of, unwrapped }
 import ./radio { Block, Fault, Radio, Test }
-import ./samples { all_tests }
+import ./samples { all_tests, harmless_tests }
 import ./words { fault_text, letter, letters, reading_text, suspects_text, test_text }
 
 fn price(test: Test) -> Int {
@@ -287,7 +287,7 @@ test "so do those of every second step that's within a tenth of a valve of the b
   for number in 30_000..30_010 {
     job = order(number)
     possible = all_tests(job.radio)
-    for first in possible.filter(test => test != :replace(job.fault.block())) {
+    for first in harmless_tests(job) {
       suspects = left_after(job, [first])
       best = average(job.radio, suspects, best_probe(job.radio, suspects))
       for second in possible {
@@ -311,7 +311,7 @@ test "every reading that's paid for is shown, whatever was pressed before it" (
 ) {
   set_time_limit(120s)
   job = order(number)
-  harmless = all_tests(job.radio).filter(test => test != :replace(job.fault.block()))
+  harmless = harmless_tests(job)
   var player = Player.new(number), taken = List<Test>()
   for (distraction, choice) in choices {
     _ = player.type_keys(distractions[distraction % distractions.size])
@@ -327,7 +327,7 @@ test "a slip onto another action's key is free, whatever was meant and typed aro
 ) {
   set_time_limit(120s)
   job = order(number)
-  harmless = all_tests(job.radio).filter(test => test != :replace(job.fault.block()))
+  harmless = harmless_tests(job)
   var player = Player.new(number), taken = List<Test>()
   for (choice, fumble, slip) in choices {
     test = harmless[choice % harmless.size]
@@ -396,7 +396,7 @@ fn check_coach(edit player: Player, job: Order, taken: [Test], choice: u8) {
 
 // Takes a test for each choice, none of which mends the set, and asks the coach all the way.
 fn check_practice(edit player: Player, job: Order, edit taken: List<Test>, choices: [(u8, u8)]) {
-  harmless = all_tests(job.radio).filter(test => test != :replace(job.fault.block()))
+  harmless = harmless_tests(job)
   check_coach(edit player, job, taken, 0)
   for (choice, valve) in choices {
     test = harmless[choice % harmless.size]
@@ -441,7 +441,7 @@ test "a retry agrees with the fault that it had before its first new test" (
 ) {
   set_time_limit(120s)
   original = order(number)
-  harmless = all_tests(original.radio).filter(test => test != :replace(original.fault.block()))
+  harmless = harmless_tests(original)
   tests = first_try.map(choice => harmless[choice % harmless.size])
   kept = tests[..page % tests.size]
   keys = tests.map(test => keys_for(original.radio, test)).join("")
@@ -473,7 +473,7 @@ test "p offers just the valves that the kept steps leave, and plants the one tha
   set_time_limit(120s)
   original = order(number)
   radio = original.radio
-  harmless = all_tests(radio).filter(test => test != :replace(original.fault.block()))
+  harmless = harmless_tests(original)
   tests = first_try.map(choice => harmless[choice % harmless.size])
   position = page % (tests.size + 2)  // The opening page and the summary keep no steps.
   kept = tests[..if 1 <= position <= tests.size { position - 1 } else { 0 }]

@@ -1,5 +1,5 @@
 import ./catalog { JobNumber }
-import ./samples { all_radios, all_tests, large_radio, small_radio }
+import ./samples { all_radios, all_tests, harmless_tests, large_radio, small_radio }
 
 fn reviews_of(radio: Radio, fault: Fault, tests: [Test]) -> List<Review> {
   var job = Job.new(radio, fault)
@@ -56,7 +56,7 @@ test "a more informative test leaves fewer valves when it's tried" (
   choices: [u8; 4],
 ) {
   order = catalog.order(number)
-  tests = order.radio.probes() + order.radio.blocks().map(block => Test.replace(block))
+  tests = all_tests(order.radio)
   for each in reviews_of(
     order.radio,
     order.fault,
@@ -101,7 +101,7 @@ test "the old hand needs at most six more steps, whatever steps were kept" (
   choices: [u8; 3],
 ) {
   order = catalog.order(number)
-  harmless = all_tests(order.radio).filter(test => test != :replace(order.fault.block()))
+  harmless = harmless_tests(order)
   var job = Job.new(order.radio, order.fault)
   for choice in choices {
     job.perform(harmless[choice % harmless.size])

@@ -1,5 +1,5 @@
-// Radios for the tests.
-import ./catalog { order }
+// Sample radios, and the tests that can be taken on one.
+import ./catalog { Order, order }
 import ./radio { Radio, Test }
 
 // RF, detector, audio and output in a line, on alternating supplies. It has 7 faults.
@@ -39,4 +39,9 @@ pub fn all_radios() -> List<Radio> {
 
 pub fn all_tests(radio: Radio) -> List<Test> {
   radio.probes() + radio.blocks().map(block => Test.replace(block))
+}
+
+// The tests that leave the job going, which is all but the swap that would cure the set.
+pub fn harmless_tests(job: Order) -> List<Test> {
+  all_tests(job.radio).filter(test => test != :replace(job.fault.block()))
 }

@@ -6,7 +6,7 @@ import /test/key_codes { backspace, enter }
 import ./catalog { JobNumber, Level, Order, order }
 import ./player { Player, keys_for }
 import ./radio { Reading }
-import ./samples { all_tests }
+import ./samples { all_tests, harmless_tests }
 import ./words { letter }
 
 // All that can be seen, colors included, apart from the job's number and the model's name.
@@ -51,8 +51,7 @@ test "two jobs look the same through every test that they read alike" {
 
     for at, one in jobs {
       other = jobs[(at + 1) % jobs.size]
-      alike = all_tests(radio)
-        .filter(test => test != :replace(one.fault.block()))  // That would end the job.
+      alike = harmless_tests(one)
         .filter(test => radio.reading(one.fault, test) == radio.reading(other.fault, test))
       var first = Player.new(one.number), second = Player.new(other.number)
       for keys in [Text("")]
