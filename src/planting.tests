@@ -1,6 +1,6 @@
 // Plants faults with p, by the keys. Job 10000 hides Y dead, and job 30000 hides D dead.
 import /test/key_codes { backspace, end, enter, escape, right }
-import ./player { Player, player_after, prompt_of, to_page, unwrapped }
+import ./player { Player, above_prompt, player_after, prompt_of, to_page, unwrapped }
 
 const question = "Plant the fault in which valve?"
 
@@ -113,4 +113,13 @@ test "the longest question fits, with its complaint and an answer" {
   var player = player_after(to_page("rard", 1))
   check(edit player, "vepk", ["Valve E", "(A B C D E F G W X Y Z) This set has no 'k'."])
   check(edit player, right + "vepa", ["Valve E", "(B C D E F G W X Y Z) Kept steps rule out A."])
+}
+
+test "at the bench, p is a wrong key" {
+  var player = Player.new(30_000, is_practice: each(false, true))
+  before = above_prompt(player.type_keys(""))
+  for key in ["p", "d"] {
+    screen = player.type_keys(key)
+    expect screen.starts_with(before) and screen.contains("What next? Press m, i or r first")
+  }
 }

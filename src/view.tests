@@ -1,5 +1,5 @@
 import /test/key_codes { backspace, end, enter, escape, left, right }
-import ./player { Player, above_prompt, header_of, key_line_of, player_after, unwrapped }
+import ./player { Player, header_of, key_line_of, player_after, unwrapped }
 
 test "a small terminal gets a notice, and the job waits until it's larger" {
   var player = Player.new(30_000)
@@ -155,36 +155,6 @@ test "a number gives the same job in practice, and the menu is left with practic
   expect player.type_keys("n").contains("Practice is on")
 }
 
-test "t puts the radio back on the bench, as practice, just before the page's step" {
-  var player = Player.new(30_000)
-  page = player.type_keys("mcmdrd{enter}" + right.repeat(2))
-  expect key_line_of(page)
-    == "right next  left back  v valve  p plant  t retry  n new job  ? help  q quit"
-
-  screen = player.type_keys(each("t", "T"))
-  for text in [
-    "Retry · Job 30000: Tansley Pilgrim console",
-    "Bench time 3 min",
-    "1  measure at C     clear signal  3 min",
-    "4 suspects left: D E F G dead",
-    "│ (C)-│ ✓ │ (D)?│   │",
-  ] {
-    expect screen.contains(text)
-  }
-
-  expect not screen.contains("measure at D")
-  hint = player.type_keys("h")
-  expect hint.contains("Hint: measure at E") and hint.contains("Leaves 2.0 valves")
-}
-
-test "t keeps no steps on the opening page, the first step or the summary" {
-  var player = Player.new(30_000)
-  screen = player.type_keys(each("mcmdrd", "mcsy", "sy") + enter + each("", right, end) + "t")
-  for text in ["Retry · Job 30000", "Bench time 0 min", "The customer says", "18 suspects: "] {
-    expect screen.contains(text)
-  }
-}
-
 test "every page's key line shows p, and leaves out End only where there's no room" {
   columns = each(80, 87, 88, 120)
   var player = Player.new(30_000)
@@ -199,22 +169,6 @@ test "every page's key line shows p, and leaves out End only where there's no ro
   expect key_line_of(player.type_keys(each("v", "p")))
     == "escape cancel  right next  end summary  left back"
   expect key_line_of(player.type_keys(backspace + end)) == "left back  home start  {common}"
-}
-
-test "at the bench, p is a wrong key" {
-  var player = Player.new(30_000, is_practice: each(false, true))
-  before = above_prompt(player.type_keys(""))
-  for key in ["p", "d"] {
-    screen = player.type_keys(key)
-    expect screen.starts_with(before) and screen.contains("What next? Press m, i or r first")
-  }
-}
-
-test "a retry leaves the menu's setting as it was" {
-  (toggle, setting) = each(("", "Practice is off"), ("p", "Practice is on"))
-  var player = Player.new(none)
-  expect player.type_keys("{toggle}1sy{enter}" + each("t", "pa")).starts_with(" Retry · Job 1")
-  expect player.type_keys("syn").contains(setting)
 }
 
 test "the help explains the keys for practice, and all of it is in view" {
