@@ -3,40 +3,46 @@ import random
 import ./catalog { JobNumber }
 import ./deduction { suspects_after }
 import ./job { Job, Step, bench_minutes }
+import ./questions { Request, WrongKey }
 import ./radio { Block, Fault, Radio, Test, minutes_for }
 import ./words { block_named, is_key_for }
 
-pub table Action | key: Char | question: Str {
-  measure        | 'm'       | "Measure at which point?"
-  inject         | 'i'       | "Inject a signal at which point?"
-  replace        | 'r'       | "Replace which valve?"
+// The kinds of step, each of which costs bench time.
+pub table Action | question: Str {
+  measure        | "Measure at which point?"
+  inject         | "Inject a signal at which point?"
+  replace        | "Replace which valve?"
 }
 
 // What the next key is an answer to.
-pub type Prompt = next_action | target(Action) | valve | give_up
+pub type Question = target(Action) | valve | give_up
+
+// All that a key can begin, in the key line's order. A hint needs no letter, so it opens no
+// question.
+pub table Command | key: Char | title: Str | opens: Question?  | needs_coach: Bool {
+  measure         | 'm'       | "measure"  | :target(:measure) | false
+  inject          | 'i'       | "inject"   | :target(:inject)  | false
+  replace         | 'r'       | "replace"  | :target(:replace) | false
+  hint            | 'h'       | "hint"     | none              | true
+  valve           | 'v'       | "valve"    | :valve            | true
+  give_up         | 's'       | "give up"  | :give_up          | false
+}
 
 // A retry is practice too. It began with `kept` steps of an earlier job.
 pub type Mode = ordinary | practice | retry(kept: Size)
-
-// What the coach was last asked for.
-pub type Request = hint | about(Block)
-
-pub const give_up_key = 's'
-pub const hint_key = 'h'
-pub const valve_key = 'v'
 
 pub type Bench {
   pub readonly number: JobNumber,
   pub readonly model: Text,
   pub readonly mode: Mode,
   pub readonly job: Job,
-  pub readonly prompt: Prompt = :next_action,
+  pub readonly question: Question? = none,
   // The last key, if it was a wrong one.
-  pub readonly mistyped: Char? = none,
+  pub readonly wrong_key: WrongKey? = none,
   pub readonly request: Request? = none,
 }
-  claim if @mode is :ordinary { @request is none and @prompt is not :valve }
-  claim if @job.is_over() { @prompt is :next_action }
+  claim if @mode is :ordinary { @request is none and @question != :valve }
+  claim if @job.is_over() { @question is none }
   // No key can change the job for another, or take back a step.
   claim every method {
     @number == old @number
@@ -50,14 +56,14 @@ pub type Bench {
   }
   // A question never turns into another, so a letter can only answer the one that was begun.
   claim every method {
-    old @prompt is :next_action or @prompt is :next_action or @prompt == old @prompt
+    old @question is none or @question is none or @question == old @question
   }
 
 pub fn Bench.new(number: JobNumber, is_practice: Bool = false) -> Bench {
   claim result.mode == if is_practice { Mode.practice } else { Mode.ordinary }
   claim result.number == number and identical(result.job.radio, catalog.order(number).radio)
   claim result.job.hidden_fault() == catalog.order(number).fault
-  claim result.job.steps.is_empty() and not result.job.is_over() and result.prompt is :next_action
+  claim result.job.steps.is_empty() and not result.job.is_over() and result.question is none
 
   order = catalog.order(number)
   mode: Mode = if is_practice { :practice } else { :ordinary }
@@ -83,7 +89,7 @@ pub fn Bench.retry(self, kept: Size, edit rng: random.Rng) -> Bench {
   require @job.is_over(), kept == 0 or kept < @job.steps.size
   claim result.number == @number and identical(result.job.radio, @job.radio)
   claim result.job.steps == @job.steps[..kept] and result.mode == :retry(kept)
-  claim result.has_coach() and result.prompt is :next_action and result.request is none
+  claim result.has_coach() and result.question is none and result.request is none
   claim result.is_retry_of(self, kept)
 
   // The new fault would have given every reading that's kept.
@@ -128,24 +134,31 @@ fn Bench.retry_with(self, fault: Fault, kept: Size) -> Bench {
 
 pub fn Bench.has_coach(self) -> Bool { @mode is not :ordinary and not @job.is_over() }
 
-pub fn action_for(key: Char) -> Action? {
-  Action.all.first_where(action => action.key == key.lower_ascii())
+pub fn Bench.offers(self, command: Command) -> Bool { @has_coach() or not command.needs_coach }
+
+fn Bench.command_for(self, key: Char) -> Command? {
+  Command.all.first_where(command => command.key == key.lower_ascii() and @offers(command))
 }
 
-// Whether this key counts as an action's, for the rule on slips.
-spec fn Bench.is_action_key(self, key: Char) -> Bool {
+// The claims go by this and `key_that_opens`, so that they don't depend on the table of commands.
+spec fn Bench.is_command_key(self, key: Char) -> Bool {
   key is 'm' | 'M' | 'i' | 'I' | 'r' | 'R' | 's' | 'S'
     or (@mode is not :ordinary and key is 'h' | 'H' | 'v' | 'V')
 }
 
-// For an action's key, the prompt that it leads to. A hint needs no letter, so it opens no
-// question.
-pub fn Bench.prompt_for(self, key: Char) -> Prompt? {
-  if action_for(key) is some(action) { return Prompt.target(action) }
-  if key.lower_ascii() == give_up_key { return Prompt.give_up }
-  if @mode is :ordinary { return none }
-  if key.lower_ascii() == hint_key { return Prompt.next_action }
-  if key.lower_ascii() == valve_key { Prompt.valve } else { none }
+spec fn key_that_opens(question: Question) -> Char {
+  match question {
+    :target(:measure) => 'm'
+    :target(:inject) => 'i'
+    :target(:replace) => 'r'
+    :valve => 'v'
+    :give_up => 's'
+  }
+}
+
+// Whether this is the key of some other command than the one that opened the question.
+spec fn Bench.is_slip(self, key: Char, question: Question) -> Bool {
+  @is_command_key(key) and key.lower_ascii() != key_that_opens(question)
 }
 
 // A signal can't be injected into a power supply.
@@ -158,29 +171,35 @@ pub fn Action.on(self, block: Block) -> Test? {
   }
 }
 
-// Whether this key, in answer to the prompt, asks for this test.
+// Whether this key, in answer to the question, asks for this test.
 spec fn Bench.asks_for(self, key: Char, test: Test) -> Bool {
   match test {
-    :measure(block) => @prompt is :target(:measure) and is_key_for(@job.radio, key, block)
-    :inject(stage) => @prompt is :target(:inject) and is_key_for(@job.radio, key, :stage(stage))
-    :replace(block) => @prompt is :target(:replace) and is_key_for(@job.radio, key, block)
+    :measure(block) => @question == :target(:measure) and is_key_for(@job.radio, key, block)
+    :inject(stage) => @question == :target(:inject) and is_key_for(@job.radio, key, :stage(stage))
+    :replace(block) => @question == :target(:replace) and is_key_for(@job.radio, key, block)
   }
 }
 
-// The test that this key completes.
-fn Bench.test_for(self, key: Char) -> Test? {
-  claim every test: Test { (result == test) == @asks_for(key, test) }
+spec fn Bench.completes_action(self, key: Char) -> Bool {
+  any test: Test { @asks_for(key, test) }
+}
 
-  :target(action) = @prompt else return none
-  action.on(try block_named(@job.radio, key))
+// Any key answers the question about giving up, since all but y mean no.
+spec fn Bench.is_answer(self, key: Char, question: Question) -> Bool {
+  match question {
+    :target(_) => @completes_action(key)
+    :valve => block_named(@job.radio, key) is not none
+    :give_up => true
+  }
 }
 
 pub fn Bench.press(edit self, key: Char) {
   // A key that completes an action is charged for that action once, and any other key is free.
-  claim match (old self).test_for(key) {
-    some(test) => bench_minutes(@job.steps) == bench_minutes(old @job.steps) + minutes_for(test)
-      and @job.steps.size == old @job.steps.size + 1
-    none => @job.steps == old @job.steps
+  claim if not (old self).completes_action(key) { @job.steps == old @job.steps }
+  claim every test: Test {
+    if (old self).asks_for(key, test) {
+      bench_minutes(@job.steps) == bench_minutes(old @job.steps) + minutes_for(test)
+    }
   }
 
   // The new step is the test that was typed, with the real fault's reading.
@@ -195,55 +214,41 @@ pub fn Bench.press(edit self, key: Char) {
   claim @job.is_over()
     == ((old @job).is_over()
       or (old self).asks_for(key, :replace(@job.hidden_fault().block()))
-      or (old @prompt is :give_up and key is 'y' | 'Y'))
+      or (old @question == :give_up and key is 'y' | 'Y'))
 
-  claim (@prompt is :give_up)
-    == (not (old @job).is_over() and old @prompt is :next_action and key is 's' | 'S')
-
-  // With no question open, an action's key starts that action, and no other key does.
-  claim if not (old @job).is_over() and old @prompt is :next_action {
-    match key {
-      'm' | 'M' => @prompt is :target(:measure)
-      'i' | 'I' => @prompt is :target(:inject)
-      'r' | 'R' => @prompt is :target(:replace)
-      else => @prompt is not :target(_)
+  // With no question open, a command's key opens its question, and no other key opens one.
+  claim if old @question is none and not (old @job).is_over() {
+    every question: Question {
+      (@question == question)
+        == (@is_command_key(key) and key.lower_ascii() == key_that_opens(question))
     }
   }
 
-  // Another action's key closes the question, and any other wrong key leaves it open.
-  claim if old @prompt is :target(asked) and (old self).test_for(key) is none {
-    if @is_action_key(key) and key.lower_ascii() != asked.key {
-      @prompt is :next_action and @mistyped == key
+  // An answer closes the question, and so does a slip. Any other wrong key leaves it open.
+  claim if old @question is some(asked) {
+    if (old self).is_answer(key, asked) {
+      @question is none
+    } else if @is_slip(key, asked) {
+      @question is none and @wrong_key == WrongKey { key, reason: :slip }
     } else {
-      @prompt == old @prompt
+      @question == asked
     }
   }
 
   // A key that bounces or is held down can't run up the time.
-  claim if @job.steps != old @job.steps { old @prompt is :target(_) and @prompt is :next_action }
-  claim if key is 'm' | 'M' | 'i' | 'I' | 'r' | 'R' { @job.steps == old @job.steps }
-  claim if @mistyped is not none { identical(@job, old @job) }
+  claim if @job.steps != old @job.steps { old @question is some(:target(_)) and @question is none }
+  claim if @is_command_key(key) { @job.steps == old @job.steps }
+  claim if @wrong_key is not none { identical(@job, old @job) }
 
   // Asking the coach never changes the job.
-  claim if key is 'h' | 'H' | 'v' | 'V' or old @prompt is :valve { identical(@job, old @job) }
-
-  // The question about a valve opens and closes as an action's does.
-  claim if old @prompt is :next_action {
-    (@prompt is :valve) == ((old self).has_coach() and key is 'v' | 'V')
-  }
-
-  claim if old @prompt is :valve {
-    (@prompt is :next_action)
-      == (block_named(@job.radio, key) is not none
-        or key is 'm' | 'M' | 'i' | 'I' | 'r' | 'R' | 's' | 'S' | 'h' | 'H')
-  }
+  claim if key is 'h' | 'H' | 'v' | 'V' or old @question == :valve { identical(@job, old @job) }
 
   // A hint or an answer stays up until the next step, or another hint or answer.
   claim if @job.steps != old @job.steps {
     @request is none
-  } else if (old self).has_coach() and old @prompt is :next_action and key is 'h' | 'H' {
+  } else if (old self).has_coach() and old @question is none and key is 'h' | 'H' {
     @request == :hint
-  } else if old @prompt is :valve and block_named(@job.radio, key) is some(block) {
+  } else if old @question == :valve and block_named(@job.radio, key) is some(block) {
     @request == :about(block)
   } else {
     @request == old @request
@@ -251,39 +256,62 @@ pub fn Bench.press(edit self, key: Char) {
 
   if @job.is_over() { return }
 
-  @mistyped = none
-  lower = key.lower_ascii()
-  if @test_for(key) is some(test) {
-    @job.perform(test)
-    @prompt = :next_action
-    @request = none
-  } else if @prompt is :give_up {
-    if lower == 'y' { @job.give_up() }
-    @prompt = :next_action
-  } else if @prompt is :valve and block_named(@job.radio, key) is some(block) {
-    @request = :about(block)
-    @prompt = :next_action
-  } else if @prompt_for(key) is some(wanted) {
-    if @prompt is not :next_action and @prompt != wanted {
-      // Nobody can tell a slip from a change of mind, so neither action is taken.
-      @prompt = :next_action
-      @mistyped = key
-    } else {
-      @prompt = wanted
-      if lower == hint_key { @request = :hint }
+  @wrong_key = none
+  match @question {
+    none => @begin(key)
+    some(:target(action)) => if @read_letter(key) is some(block) {
+      if action.on(block) is some(test) {
+        @job.perform(test)
+        @question = none
+        @request = none
+      } else {
+        @wrong_key = WrongKey { key, reason: :into_supply }
+      }
     }
-  } else {
-    @mistyped = key
+    some(:valve) => if @read_letter(key) is some(block) {
+      @request = :about(block)
+      @question = none
+    }
+    some(:give_up) => {
+      if key.lower_ascii() == 'y' { @job.give_up() }
+      @question = none
+    }
   }
 }
 
-// After a slip onto another action's key, no letter is charged, whichever action it was meant for.
+fn Bench.begin(edit self, key: Char) {
+  proved require @question is none, not @job.is_over()
+
+  if @command_for(key) is some(command) {
+    @question = command.opens
+    if command is :hint { @request = :hint }
+  } else {
+    @wrong_key = WrongKey { key, reason: :no_question }
+  }
+}
+
+// Returns the block that this key names, in answer to the open question. Any other key is dealt
+// with here.
+fn Bench.read_letter(edit self, key: Char) -> Block? {
+  if block_named(@job.radio, key) is some(block) { return block }
+
+  match @command_for(key) {
+    some(command) if command.opens == @question => {}
+    some(_) => {
+      // Nobody can tell a slip from a change of mind, so neither command is carried out.
+      @question = none
+      @wrong_key = WrongKey { key, reason: :slip }
+    }
+    none => @wrong_key = WrongKey { key, reason: :no_such_block }
+  }
+
+  none
+}
+
+// After a slip onto another command's key, no letter is charged, whichever action it was meant for.
 // Nothing calls this. It's a function because a claim can't press keys by itself.
 pub fn slip_is_free(take bench: Bench, meant: Action, slip: Char, letter: Char) -> Bool {
-  require bench.prompt == :target(meant)
-  require slip is 'm' | 'M' | 'i' | 'I' | 'r' | 'R' | 's' | 'S'
-    or (bench.has_coach() and slip is 'h' | 'H' | 'v' | 'V')
-  require slip.lower_ascii() != meant.key
+  proved require bench.question == :target(meant), bench.is_slip(slip, :target(meant))
   claim result
 
   steps = bench.job.steps
@@ -307,12 +335,12 @@ pub fn Bench.cancel(edit self) {
   claim identical(@job, old @job)
 
   // No question stays open, so the next letter can't be charged or give up the job.
-  claim @prompt is :next_action
+  claim @question is none
 
   // The coach's words go only if there was no question to cancel.
-  claim @request == if old @prompt is :next_action { none } else { old @request }
+  claim @request == if old @question is none { none } else { old @request }
 
-  if @prompt is :next_action { @request = none }
-  @prompt = :next_action
-  @mistyped = none
+  if @question is none { @request = none }
+  @question = none
+  @wrong_key = none
 }

@@ -17,10 +17,10 @@ test "an action's key and a letter make a test, in either case" {
 
 test "a mistyped key is free, and the question stays open" {
   for keys in ["b", "mh", "ix", "iw", "r1", "mk", "mé"] {
-    expect tests_from(keys).is_empty() and typed(keys).mistyped == keys.chars.last()
+    expect tests_from(keys).is_empty() and typed(keys).wrong_key?.key == keys.chars.last()
   }
 
-  expect tests_from("mhb") == [:measure(:stage(:mixer))] and typed("mhb").mistyped is none
+  expect tests_from("mhb") == [:measure(:stage(:mixer))] and typed("mhb").wrong_key is none
 }
 
 expect tests_from("mmmbbb") == [:measure(:stage(:mixer))]
@@ -40,9 +40,9 @@ test "giving up takes a yes" {
   for keys in ["s", "y", "ss", "sny", "my"] { expect not typed(keys).job.is_over() }
 }
 
-test "no set has a letter that's also an action's key" {
+test "no set has a letter that's also a command's key" {
   for radio in all_radios() {
-    for action in Action.all { expect block_named(radio, action.key) is none }
+    for command in Command.all { expect block_named(radio, command.key) is none }
   }
 }
 

@@ -1,15 +1,15 @@
 // The screen on which a job is done. Except in practice, it doesn't list the suspects, since that's
 // the apprentice's work.
 import extra/term_ui as ui
-import extra/tui { Run, Style }
-import ./bench { Action, Bench, give_up_key, hint_key, valve_key }
+import extra/tui { Style }
+import ./bench { Bench, Command, Question }
 import ./coach
 import ./coach_view
 import ./diagram { reading_style }
 import ./job { Job, bench_minutes }
-import ./radio { minutes_for }
+import ./radio { Radio, minutes_for }
 import ./widgets { bold, dim, plain, styled }
-import ./words { block_named, fault_text, letters, minutes_text, reading_text, test_text }
+import ./words { fault_text, letters, minutes_text, reading_text, test_text }
 
 // The price list's height, borders included, without and with its key to the diagram's signs.
 const rows_for_prices = 6
@@ -42,7 +42,7 @@ pub fn show(edit bench: Bench) {
     panels(bench)
   }
 
-  ui.styled_text(prompt(bench), wraps: false)
+  prompt(bench)
 }
 
 // The price list gives way when the coach leaves too few rows for it.
@@ -56,18 +56,14 @@ fn panels(bench: Bench) {
 fn handle_keys(edit bench: Bench) {
   if bench.job.is_over() { return }
 
-  if bench.prompt is :next_action {
-    for action in Action.all {
-      if ui.is_pressed(:char(action.key), help: action.name) { bench.press(action.key) }
+  if bench.question is none {
+    for command in Command.all {
+      if bench.offers(command) and ui.is_pressed(:char(command.key), help: command.title) {
+        bench.press(command.key)
+      }
     }
 
-    if bench.has_coach() {
-      if ui.is_pressed(:char(hint_key), help: "hint") { bench.press(hint_key) }
-      if ui.is_pressed(:char(valve_key), help: "valve") { bench.press(valve_key) }
-      if ui.is_pressed(:escape) { bench.cancel() }
-    }
-
-    if ui.is_pressed(:char(give_up_key), help: "give up") { bench.press(give_up_key) }
+    if bench.has_coach() and ui.is_pressed(:escape) { bench.cancel() }
   } else if widgets.is_cancel_pressed() {
     bench.cancel()
   }
@@ -137,42 +133,29 @@ fn price_list(has_signs: Bool) {
 
 fn price(title: Str, minutes: Int) { ui.label(title.pad_end(21) + "{minutes} min".pad_start(6)) }
 
-fn prompt(bench: Bench) -> List<Run> {
-  radio = bench.job.radio
-  if bench.job.revealed_fault() is some(fault) {
-    outcome = if bench.job.is_repaired() {
+fn prompt(bench: Bench) {
+  job = bench.job
+  if job.revealed_fault() is some(fault) {
+    outcome = if job.is_repaired() {
       styled("It plays! ", Style { color: :green, bold: true })
     } else {
       styled("You gave up. ", bold)
     }
 
-    return [outcome, plain("The fault: {fault_text(radio, fault)}.")]
+    ui.styled_text([outcome, plain("The fault: {fault_text(job.radio, fault)}.")], wraps: false)
+  } else {
+    widgets.question_line(question_text(job.radio, bench.question), bench.wrong_key)
   }
+}
 
-  question = match bench.prompt {
-    :next_action => "What next?"
-    :give_up => "Give up, and see the fault? (y or n)"
-    :target(action) => {
+fn question_text(radio: Radio, question: Question?) -> Text {
+  match question {
+    none => "What next?"
+    some(:give_up) => "Give up, and see the fault? (y or n)"
+    some(:target(action)) => {
       targets = radio.blocks().filter(block => action.on(block) is not none)
       "{action.question} ({letters(radio, targets)})"
     }
-    :valve => coach_view.valve_question(radio)
-  }
-
-  widgets.question_runs(question, complaint(bench))
-}
-
-fn complaint(bench: Bench) -> Text {
-  key = bench.mistyped else return ""
-  if bench.prompt_for(key) is not none {
-    return "That was another action's key, so nothing was done."
-  }
-
-  if bench.prompt is :next_action { return "Press m, i or r first, and then a letter." }
-
-  if block_named(bench.job.radio, key) is none {
-    words.no_such_block_text(key)
-  } else {
-    "Not into a power supply."
+    some(:valve) => coach_view.valve_question(radio)
   }
 }

@@ -1,11 +1,11 @@
 // What can be worked out from the readings, as both the coach and the replay show it.
 import extra/term_ui as ui
 import extra/tui { Style }
-import ./bench { Request }
 import ./coach { Progress }
 import ./deduction { outcomes, total_left }
 import ./diagram { Mark, reading_style }
 import ./job { Step }
+import ./questions { Request }
 import ./radio { Block, Fault, Radio, Test, minutes_for }
 import ./replay { Verdict }
 import ./widgets { bold, dim, plain, styled }

@@ -2,11 +2,12 @@
 // and a summary.
 import random
 import extra/term_ui as ui
-import ./bench { Bench, valve_key }
+import ./bench { Bench, Command }
 import ./coach_view { suspects_line, verdict_line }
 import ./deduction { suspects_after }
 import ./diagram { Mark }
 import ./job { Step, bench_minutes }
+import ./questions { Request, WrongKey }
 import ./radio { Block, Fault, Radio, Test }
 import ./replay { Review }
 import ./widgets { bold, is_letter_pressed, styled }
@@ -14,7 +15,7 @@ import ./words { block_named, fault_text, letter, letters, minutes_text, reading
 
 // The questions that a valve's letter answers, and the keys that open them.
 table Question | key: Char {
-  valve        | valve_key
+  valve        | Command.valve.key
   plant        | 'p'
 }
 
@@ -28,8 +29,8 @@ pub type Replay {
   page: Size = 0,
   // The question that's open, and its last key if that was a wrong one.
   question: Question? = none,
-  mistyped: Char? = none,
-  asked_about: Block? = none,
+  wrong_key: WrongKey? = none,
+  request: Request? = none,
 }
   claim @reviews.value.size == @bench.job.steps.size
 
@@ -112,7 +113,7 @@ fn handle_question_keys(edit state: Replay, edit rng: random.Rng) -> Bench? {
       if is_letter_pressed(question.key, help: question.name) { state.question = question }
     }
 
-    if ui.is_pressed(:escape) { state.asked_about = none }
+    if ui.is_pressed(:escape) { state.request = none }
   }
 
   retry
@@ -120,13 +121,13 @@ fn handle_question_keys(edit state: Replay, edit rng: random.Rng) -> Bench? {
 
 fn Replay.turn_to(edit self, page: Size) {
   @page = page
-  @asked_about = none
+  @request = none
   @close_question()
 }
 
 fn Replay.close_question(edit self) {
   @question = none
-  @mistyped = none
+  @wrong_key = none
 }
 
 // Returns the retry that this key starts, if it does.
@@ -149,17 +150,19 @@ fn Replay.answer_question(edit self, key: Char, edit rng: random.Rng) -> Bench? 
   if block_named(@bench.job.radio, key) is some(block) {
     match question {
       :valve => {
-        @asked_about = block
+        @request = :about(block)
         @close_question()
       }
       :plant => {
         // allow(slow-guard): as in `retry`.
         if @bench.plant(@kept(), block, edit rng) is some(retry) { return retry }
-        @mistyped = key
+        @wrong_key = WrongKey { key, reason: :ruled_out }
       }
     }
+  } else if key.lower_ascii() == question.key {
+    @wrong_key = none
   } else {
-    @mistyped = if key.lower_ascii() == question.key { none } else { key }
+    @wrong_key = WrongKey { key, reason: :no_such_block }
   }
 
   none
@@ -181,31 +184,23 @@ fn page(title: Str, children: fn()) { ui.panel(title, height: :fill, padding: (1
 // Shows the open question, and the answer about a valve, in place of the rest of a page.
 fn valve_or(state: Replay, rest: fn()) {
   radio = state.bench.job.radio
-  if not state.is_asking() and state.asked_about is none { return rest() }
+  if not state.is_asking() and state.request is none { return rest() }
 
   ui.label("")
-  if state.asked_about is some(block) { coach_view.answer(radio, state.steps(), block) }
+  if state.request is some(:about(block)) { coach_view.answer(radio, state.steps(), block) }
   text = match state.question {
     some(:valve) => coach_view.valve_question(radio)
     some(:plant) => plant_question(radio, state.bench.job.steps[..state.kept()])
     none => return
   }
 
-  ui.styled_text(widgets.question_runs(text, complaint(state)), wraps: false)
+  widgets.question_line(text, state.wrong_key)
 }
 
 fn plant_question(radio: Radio, kept: [Step]) -> Text {
   suspects = suspects_after(radio, kept)
   valves = radio.blocks().filter(block => suspects.any(fault => fault.block() == block))
   "Plant the fault in which valve? ({letters(radio, valves)})"
-}
-
-// A valve's letter is wrong only if the fault can't be planted there.
-fn complaint(state: Replay) -> Text {
-  radio = state.bench.job.radio
-  key = state.mistyped else return ""
-  block = block_named(radio, key) else return words.no_such_block_text(key)
-  "Kept steps rule out {letter(radio, block)}."
 }
 
 fn start_page(state: Replay) {

@@ -65,7 +65,7 @@ fn show_screen(edit app: App, columns: Size) -> Screen? {
         if asks_for_new_job() { return :menu }
       }
 
-      if bench.prompt is :next_action { common_keys(edit app.shows_help) }
+      if bench.question is none { common_keys(edit app.shows_help) }
       bench_view.handle_typing(edit bench)
     }
     :replay(replay) => {

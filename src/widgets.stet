@@ -3,6 +3,8 @@ import extra/term_ui as ui
 import extra/tui { Event, Frame, Run, Style }
 import ./bench { Bench }
 import ./catalog { level_of }
+import ./questions { WrongKey }
+import ./words { complaint_text }
 
 pub const bold = Style { bold: true }
 pub const dim = Style { dim: true }
@@ -13,11 +15,6 @@ pub fn styled(text: Str, style: Style) -> Run { Run { text, style } }
 // A letter's key works in either case, since the diagram's capitals invite Caps Lock.
 pub fn is_letter_pressed(letter: Char, help: Str = "") -> Bool {
   ui.is_pressed(:char(letter), help: help) or ui.is_pressed(:char(letter.upper_ascii()))
-}
-
-// A question, and what was wrong with the last key, if anything.
-pub fn question_runs(question: Str, complaint: Str) -> List<Run> {
-  [styled("{question} ", bold), styled(complaint, Style { color: :yellow })]
 }
 
 // A key that breaks off cancels too, or its late piece could be taken for the question's answer.
@@ -53,6 +50,15 @@ pub fn on_typed(handle: fn(Char)) {
     handle(key)
     true
   })
+}
+
+// A question, and what was wrong with the last key, if anything.
+pub fn question_line(question: Str, wrong_key: WrongKey?) {
+  complaint = wrong_key.map(wrong => complaint_text(wrong)) else ""
+  ui.styled_text(
+    [styled("{question} ", bold), styled(complaint, Style { color: :yellow })],
+    wraps: false,
+  )
 }
 
 pub fn header(bench: Bench, status: Str) {

@@ -1,4 +1,5 @@
-// What blocks, tests and readings are called on the screen.
+// What blocks, tests, readings and wrong keys are called on the screen.
+import ./questions { WrongKey }
 import ./radio { Block, Fault, Radio, Reading, Test }
 
 // The stages are lettered in order from A, the rectifier is W, and the supplies are X, Y and Z.
@@ -37,7 +38,15 @@ pub fn block_named(radio: Radio, key: Char) -> Block? {
   radio.blocks().first_where(block => letter(radio, block).lower_ascii() == key.lower_ascii())
 }
 
-pub fn no_such_block_text(key: Char) -> Text { "This set has no '{key}'." }
+pub fn complaint_text(wrong: WrongKey) -> Text {
+  match wrong.reason {
+    :no_question => "Press m, i or r first, and then a letter."
+    :slip => "That was another action's key, so nothing was done."
+    :no_such_block => "This set has no '{wrong.key}'."
+    :into_supply => "Not into a power supply."
+    :ruled_out => "Kept steps rule out {wrong.key.upper_ascii()}."
+  }
+}
 
 fn block_title(block: Block) -> Str {
   match block {
