@@ -1,4 +1,7 @@
 // Turns single keys into actions on a job. An action is two keys, such as m and then B.
+// The terms that the claims use are in bench_claims.stet.
+part bench_claims
+
 import random
 import ./catalog { JobNumber }
 import ./deduction { suspects_after }
@@ -18,7 +21,7 @@ pub table Action | question: Str {
 pub type Question = target(Action) | valve | give_up
 
 // All that a key can begin, in the key line's order. A hint needs no letter, so it opens no
-// question.
+// question. The screen and README.md call any of these keys "an action's key".
 pub table Command | key: Char | title: Str | opens: Question?  | needs_coach: Bool {
   measure         | 'm'       | "measure"  | :target(:measure) | false
   inject          | 'i'       | "inject"   | :target(:inject)  | false
@@ -70,26 +73,9 @@ pub fn Bench.new(number: JobNumber, is_practice: Bool = false) -> Bench {
   Bench { number, model: order.model, mode, job: Job.new(order.radio, order.fault) }
 }
 
-// Whether this is a fresh retry of `earlier`. That settles all of it but the fault, so nothing else
-// in it can show how the fault was chosen.
-pub spec fn Bench.is_retry_of(self, earlier: Bench, kept: Size) -> Bool {
-  identical(self, Bench {
-    number: earlier.number,
-    model: earlier.model,
-    mode: :retry(kept),
-    job: @job,
-  })
-    and identical(@job.radio, earlier.job.radio)
-    and @job.steps == earlier.job.steps[..kept]
-    and not @job.is_over()
-}
-
 // Puts the same radio back on the bench, with its first `kept` steps and a fault hidden afresh.
 pub fn Bench.retry(self, kept: Size, edit rng: random.Rng) -> Bench {
   require @job.is_over(), kept == 0 or kept < @job.steps.size
-  claim result.number == @number and identical(result.job.radio, @job.radio)
-  claim result.job.steps == @job.steps[..kept] and result.mode == :retry(kept)
-  claim result.has_coach() and result.question is none and result.request is none
   claim result.is_retry_of(self, kept)
 
   // The new fault would have given every reading that's kept.
@@ -140,27 +126,6 @@ fn Bench.command_for(self, key: Char) -> Command? {
   Command.all.first_where(command => command.key == key.lower_ascii() and @offers(command))
 }
 
-// The claims go by this and `key_that_opens`, so that they don't depend on the table of commands.
-spec fn Bench.is_command_key(self, key: Char) -> Bool {
-  key is 'm' | 'M' | 'i' | 'I' | 'r' | 'R' | 's' | 'S'
-    or (@mode is not :ordinary and key is 'h' | 'H' | 'v' | 'V')
-}
-
-spec fn key_that_opens(question: Question) -> Char {
-  match question {
-    :target(:measure) => 'm'
-    :target(:inject) => 'i'
-    :target(:replace) => 'r'
-    :valve => 'v'
-    :give_up => 's'
-  }
-}
-
-// Whether this is the key of some other command than the one that opened the question.
-spec fn Bench.is_slip(self, key: Char, question: Question) -> Bool {
-  @is_command_key(key) and key.lower_ascii() != key_that_opens(question)
-}
-
 // A signal can't be injected into a power supply.
 pub fn Action.on(self, block: Block) -> Test? {
   match (self, block) {
@@ -171,88 +136,12 @@ pub fn Action.on(self, block: Block) -> Test? {
   }
 }
 
-// Whether this key, in answer to the question, asks for this test.
-spec fn Bench.asks_for(self, key: Char, test: Test) -> Bool {
-  match test {
-    :measure(block) => @question == :target(:measure) and is_key_for(@job.radio, key, block)
-    :inject(stage) => @question == :target(:inject) and is_key_for(@job.radio, key, :stage(stage))
-    :replace(block) => @question == :target(:replace) and is_key_for(@job.radio, key, block)
-  }
-}
-
-spec fn Bench.completes_action(self, key: Char) -> Bool {
-  any test: Test { @asks_for(key, test) }
-}
-
-// Any key answers the question about giving up, since all but y mean no.
-spec fn Bench.is_answer(self, key: Char, question: Question) -> Bool {
-  match question {
-    :target(_) => @completes_action(key)
-    :valve => block_named(@job.radio, key) is not none
-    :give_up => true
-  }
-}
-
 pub fn Bench.press(edit self, key: Char) {
-  // A key that completes an action is charged for that action once, and any other key is free.
-  claim if not (old self).completes_action(key) { @job.steps == old @job.steps }
-  claim every test: Test {
-    if (old self).asks_for(key, test) {
-      bench_minutes(@job.steps) == bench_minutes(old @job.steps) + minutes_for(test)
-    }
-  }
-
-  // The new step is the test that was typed, with the real fault's reading.
-  claim every test: Test {
-    if (old self).asks_for(key, test) {
-      @job.steps
-        == old @job.steps + [Step { test, reading: @job.radio.reading(@job.hidden_fault(), test) }]
-    }
-  }
-
-  // Only the right swap, or a yes to giving up, ends the job and shows the fault.
-  claim @job.is_over()
-    == ((old @job).is_over()
-      or (old self).asks_for(key, :replace(@job.hidden_fault().block()))
-      or (old @question == :give_up and key is 'y' | 'Y'))
-
-  // With no question open, a command's key opens its question, and no other key opens one.
-  claim if old @question is none and not (old @job).is_over() {
-    every question: Question {
-      (@question == question)
-        == (@is_command_key(key) and key.lower_ascii() == key_that_opens(question))
-    }
-  }
-
-  // An answer closes the question, and so does a slip. Any other wrong key leaves it open.
-  claim if old @question is some(asked) {
-    if (old self).is_answer(key, asked) {
-      @question is none
-    } else if @is_slip(key, asked) {
-      @question is none and @wrong_key == WrongKey { key, reason: :slip }
-    } else {
-      @question == asked
-    }
-  }
-
-  // A key that bounces or is held down can't run up the time.
-  claim if @job.steps != old @job.steps { old @question is some(:target(_)) and @question is none }
-  claim if @is_command_key(key) { @job.steps == old @job.steps }
-  claim if @wrong_key is not none { identical(@job, old @job) }
-
-  // Asking the coach never changes the job.
-  claim if key is 'h' | 'H' | 'v' | 'V' or old @question == :valve { identical(@job, old @job) }
-
-  // A hint or an answer stays up until the next step, or another hint or answer.
-  claim if @job.steps != old @job.steps {
-    @request is none
-  } else if (old self).has_coach() and old @question is none and key is 'h' | 'H' {
-    @request == :hint
-  } else if old @question == :valve and block_named(@job.radio, key) is some(block) {
-    @request == :about(block)
-  } else {
-    @request == old @request
-  }
+  claim takes_just_the_test_typed(old self, key, self)
+  claim other_keys_are_free(old self, key, self)
+  claim ends_the_job_rightly(old self, key, self)
+  claim opens_or_closes_the_question(old self, key, self)
+  claim keeps_the_last_request(old self, key, self)
 
   if @job.is_over() { return }
 
@@ -306,29 +195,6 @@ fn Bench.read_letter(edit self, key: Char) -> Block? {
   }
 
   none
-}
-
-// After a slip onto another command's key, no letter is charged, whichever action it was meant for.
-// Nothing calls this. It's a function because a claim can't press keys by itself.
-pub fn slip_is_free(take bench: Bench, meant: Action, slip: Char, letter: Char) -> Bool {
-  proved require bench.question == :target(meant), bench.is_slip(slip, :target(meant))
-  claim result
-
-  steps = bench.job.steps
-  bench.press(slip)
-  bench.press(letter)
-  bench.job.steps == steps
-}
-
-// Typing s and then y takes no step, whatever question was open. Nothing calls this either.
-pub fn giving_up_is_free(take bench: Bench, key: Char, yes: Char) -> Bool {
-  require key is 's' | 'S', yes is 'y' | 'Y'
-  claim result
-
-  steps = bench.job.steps
-  bench.press(key)
-  bench.press(yes)
-  bench.job.steps == steps
 }
 
 pub fn Bench.cancel(edit self) {
