@@ -2,8 +2,8 @@
 // it says can depend on which suspect is the real fault.
 import ./deduction { fits_exactly, narrowed, suspects_after }
 import ./job { Job, Step }
+import ./judge { Verdict }
 import ./radio { Block, Fault, Radio, Reading }
-import ./replay { Verdict }
 
 // The suspects before and after the last step, and its verdict. With no steps, there's no verdict.
 pub data Progress { before: List<Fault>, after: List<Fault>, verdict: Verdict? }
@@ -20,7 +20,7 @@ pub fn progress(radio: Radio, steps: [Step]) -> Progress {
   Progress {
     before,
     after: narrowed(radio, before, last),
-    verdict: replay.verdict(radio, before, last),
+    verdict: judge.verdict(radio, before, last),
   }
 }
 
@@ -29,7 +29,7 @@ pub proof fn agrees_with_the_replay(job: Job, at: Size) {
   require at < job.steps.size
 
   spec coached = progress(job.radio, job.steps[..at + 1])
-  spec replayed = replay.review(job)[at]
+  spec replayed = judge.review(job)[at]
   claim every fault: Fault { coached.before.has(fault) == replayed.before.has(fault) }
   claim every fault: Fault { coached.after.has(fault) == replayed.after.has(fault) }
   claim coached.verdict == replayed.verdict

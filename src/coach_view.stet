@@ -5,9 +5,9 @@ import ./coach { Progress }
 import ./deduction { outcomes, total_left }
 import ./diagram { Mark, reading_style }
 import ./job { Step }
+import ./judge { Verdict }
 import ./questions { Request }
 import ./radio { Block, Fault, Radio, Test, minutes_for }
-import ./replay { Verdict }
 import ./widgets { bold, dim, plain, styled }
 import ./words { letter, letters, reading_text, suspects_text, test_text }
 
@@ -40,7 +40,7 @@ pub fn show(radio: Radio, steps: [Step], progress: Progress, request: Request?) 
 
 // The bars go beside the words, since the bench has only three rows to spare.
 fn hint(radio: Radio, suspects: [Fault]) {
-  test = replay.best_step(radio, suspects)
+  test = judge.best_step(radio, suspects)
   ui.row(height: :fixed(3), gap: 2, () => {
     ui.column(width: :fill, () => {
       ui.label("Hint: {test_text(radio, test)}", style: bold)

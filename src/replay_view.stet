@@ -7,9 +7,9 @@ import ./coach_view { suspects_line, verdict_line }
 import ./deduction { suspects_after }
 import ./diagram { Mark }
 import ./job { Step, bench_minutes }
+import ./judge { Review }
 import ./questions { Request, WrongKey }
 import ./radio { Block, Fault, Radio, Test }
-import ./replay { Review }
 import ./widgets { bold, is_letter_pressed, styled }
 import ./words { block_named, fault_text, letter, letters, minutes_text, reading_text, test_text }
 
@@ -37,7 +37,7 @@ pub type Replay {
 // There's no replay until the job is over.
 pub fn Replay.of(bench: Bench) -> Replay? {
   fault = try bench.job.revealed_fault()
-  Replay { bench, fault, reviews: Frozen.of(replay.review(bench.job)) }
+  Replay { bench, fault, reviews: Frozen.of(judge.review(bench.job)) }
 }
 
 pub fn Replay.is_asking(self) -> Bool { @question is not none }
@@ -282,7 +282,7 @@ fn summary_page(state: Replay) {
 fn old_hand_summary(state: Replay) -> Text {
   job = state.bench.job
   kept = if state.bench.mode is :retry(count) { count } else { 0 }
-  steps = replay.old_hand(job.radio, state.fault, job.steps[..kept])
+  steps = judge.old_hand(job.radio, state.fault, job.steps[..kept])
   time = minutes_text(bench_minutes(steps))
   effort = match state.bench.mode {
     :ordinary | :practice => "takes {time}"
@@ -315,5 +315,5 @@ fn own_summary(state: Replay) -> Text {
 
   suspects = reviews.last()?.after else job.radio.faults()
   "You gave up after {effort}. With {suspects.size.with_noun("suspect", "suspects")} left, the"
-    + " next step was to {test_text(job.radio, replay.best_step(job.radio, suspects))}."
+    + " next step was to {test_text(job.radio, judge.best_step(job.radio, suspects))}."
 }
