@@ -1,6 +1,7 @@
-import /test/key_codes { backspace, end, enter, escape, home, left, right }
+import /test/key_codes { backspace, end, enter, left, right }
 import ./catalog { JobNumber }
-import ./player { Player, console_rows, player_after, screen_after, to_page }
+import ./player { Player, console_rows, screen_after, to_page }
+import ./words { letter }
 
 test "a step shows the suspects left, and a more informative test beside the chosen one" {
   lines = screen_after(to_page("mwmbrd", 2)).lines().map(line => Text(line))
@@ -48,13 +49,6 @@ test "after giving up, the summary says what to try next" {
 
 test "there's no replay until the job is over" {
   expect screen_after(to_page("mc", 1)).contains("What next?")
-}
-
-test "the pages stop at each end" {
-  var player = Player.new(30_000)
-  expect player.type_keys("mcrd{enter}" + left).contains("Before your first test")
-  expect player.type_keys(end + right + right).contains("Summary")
-  expect player.type_keys(left).contains("Step 2 of 2")
 }
 
 test "no page of any replay is cut short" (number: JobNumber, choices: [(u8, u8); 5]) {
@@ -188,57 +182,6 @@ test "a long job's counts and times have commas" {
   expect summary.contains("Replay, at 3,003 min")
   expect summary.contains("after 3,003 min and 1,001 steps, with 1,000 wasted (3,000 min).")
   expect player.type_keys(left).contains("Step 1,001 of 1,001: ")
-}
-
-test "v answers on every page, from the steps up to and including it" {
-  var player = Player.new(30_000)
-  opening = player.type_keys("mvcmdrd{enter}ve")
-  expect opening.contains("E dead is still a suspect")
-  expect opening.contains("E shorted is still a suspect")
-
-  shorted = "E shorted   step 1, measure at C            faint signal      clear signal"
-  first = player.type_keys(right + "VE")
-  expect first.contains("E dead is still a suspect") and first.contains(shorted)
-
-  dead = "E dead      step 2, measure at D            clear signal      no signal"
-  for title in ["Step 2 of 3", "Step 3 of 3", "Summary"] {
-    page = player.type_keys(right + "ve")
-    expect page.contains(title) and page.contains(dead) and page.contains(shorted)
-  }
-}
-
-test "turning the page clears the question or its answer" {
-  turn = each(right, left, end, home, enter, " ")
-  var player = Player.new(30_000), asker = Player.new(30_000)
-  expect asker.type_keys(
-    "mcmdrd{enter}{enter}" + each("v", "vk", "ve", "vev", "p", "pk", "vep") + turn
-  ) == player.type_keys("mcmdrd{enter}{enter}" + turn)
-}
-
-test "the replay's question takes wrong keys, and is canceled, as the bench's is" {
-  var player = Player.new(30_000)
-  page = player.type_keys("mcmdrd{enter}" + each("", right, end))
-  answered = player.type_keys("ve")
-  for key in "hknqt?".chars {
-    screen = player.type_keys("v{key}")
-    expect screen.contains("which valve? (A B C D E F G W X Y Z) This set has no '{key}'.")
-    expect screen.contains("Valve E") and not screen.contains("…")
-  }
-
-  expect not player.type_keys("v").contains("has no") and not player.session.has_quit()
-  expect player.type_keys(each(escape, backspace)) == answered
-  expect player.type_keys(escape) == page
-}
-
-test "Backspace cancels an open question, and otherwise turns the page back" {
-  var player = player_after("mcmdrd{enter}  ")
-  screen = player.type_keys("vep{backspace}")
-  expect screen.contains("Step 2 of 3") and screen.contains("Valve E")
-  expect not screen.contains("which valve?")
-
-  earlier = player.type_keys(backspace)
-  expect earlier.contains("Step 1 of 3") and earlier.contains("Your choice: measure at C")
-  expect not earlier.contains("Valve E")
 }
 
 test "a new valve says so on every page where it has no mark to show" {

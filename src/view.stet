@@ -6,7 +6,9 @@ import ./bench_view
 import ./catalog { JobNumber }
 import ./help_view
 import ./menu_view
-import ./replay_view { Replay }
+import ./replay { Replay }
+import ./replay_keys
+import ./replay_view
 import ./widgets { is_letter_pressed }
 
 type Screen = menu | bench(Bench) | replay(Replay)
@@ -69,12 +71,12 @@ fn show_screen(edit app: App, columns: Size) -> Screen? {
       bench_view.handle_typing(edit bench)
     }
     :replay(replay) => {
-      if replay_view.show(edit replay, columns, edit app.rng) is some(retry) {
+      if replay_keys.handle(edit replay, columns, edit app.rng) is some(retry) {
         return :bench(retry)
       }
 
+      replay_view.show(replay)
       if not replay.is_asking() {
-        if is_letter_pressed('t', help: "retry") { return :bench(replay.retry(edit app.rng)) }
         if asks_for_new_job() { return :menu }
         common_keys(edit app.shows_help)
       }

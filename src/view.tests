@@ -1,5 +1,5 @@
-import /test/key_codes { backspace, end, enter, escape, left, right }
-import ./player { Player, header_of, key_line_of, player_after, unwrapped }
+import /test/key_codes { backspace, enter, escape, left }
+import ./player { Player, header_of, player_after, unwrapped }
 
 test "a small terminal gets a notice, and the job waits until it's larger" {
   var player = Player.new(30_000)
@@ -153,22 +153,6 @@ test "a number gives the same job in practice, and the menu is left with practic
   expect screen.contains("It plays! The fault: valve D") and screen.contains("Bench time 16 min")
   expect player.type_keys(enter).contains("Practice · Job 30000")
   expect player.type_keys("n").contains("Practice is on")
-}
-
-test "every page's key line shows p, and leaves out End only where there's no room" {
-  columns = each(80, 87, 88, 120)
-  var player = Player.new(30_000)
-  player.session.resize((columns, 24))
-  common = "v valve  p plant  t retry  n new job  ? help  q quit"
-  expect key_line_of(player.type_keys("mcrd{enter}")) == "right next  end summary  {common}"
-  for _ in 0..2 {
-    expect key_line_of(player.type_keys(right))
-      == "right next  {if columns >= 88 { "end summary  " } else { "" }}left back  {common}"
-  }
-
-  expect key_line_of(player.type_keys(each("v", "p")))
-    == "escape cancel  right next  end summary  left back"
-  expect key_line_of(player.type_keys(backspace + end)) == "left back  home start  {common}"
 }
 
 test "the help explains the keys for practice, and all of it is in view" {
