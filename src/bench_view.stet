@@ -7,6 +7,7 @@ import ./coach
 import ./coach_view
 import ./diagram { reading_style }
 import ./job { Job, bench_minutes }
+import ./keyboard { is_cancel_pressed, on_typed }
 import ./radio { Radio, minutes_for }
 import ./widgets { bold, dim, plain, styled }
 import ./words { fault_text, letters, minutes_text, reading_text, test_text }
@@ -64,13 +65,13 @@ fn handle_keys(edit bench: Bench) {
     }
 
     if bench.has_coach() and ui.is_pressed(:escape) { bench.cancel() }
-  } else if widgets.is_cancel_pressed() {
+  } else if is_cancel_pressed() {
     bench.cancel()
   }
 }
 
 // Takes any other character, so call this after every other shortcut.
-pub fn handle_typing(edit bench: Bench) { widgets.on_typed(key => bench.press(key)) }
+pub fn handle_typing(edit bench: Bench) { on_typed(key => bench.press(key)) }
 
 // `rows` is its height, borders included.
 fn notebook(bench: Bench, rows: Size) {

@@ -1,6 +1,7 @@
 // Tells the apprentice all that the replay assumes they know.
 import extra/term_ui as ui
-import ./widgets { bold, is_letter_pressed }
+import ./keyboard { is_letter_pressed }
+import ./widgets { bold }
 
 const topics: List<(Text, Text)> = [
   (

@@ -1,7 +1,8 @@
 // The opening screen, on which the apprentice picks a kind of set.
 import extra/term_ui as ui
 import ./catalog { Level }
-import ./widgets { bold, dim, is_letter_pressed, plain, styled }
+import ./keyboard { is_letter_pressed }
+import ./widgets { bold, dim, plain, styled }
 
 const wireless = `
   ╭───────────────────────╮

@@ -2,8 +2,8 @@
 import random
 import extra/term_ui as ui
 import ./bench { Bench }
+import ./keyboard { is_cancel_pressed, is_letter_pressed, on_typed }
 import ./replay { Question, Replay }
-import ./widgets { is_cancel_pressed, is_letter_pressed, on_typed }
 
 // On a narrower screen, a step page's key line has no room for End.
 const columns_for_end = 88

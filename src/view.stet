@@ -5,11 +5,11 @@ import ./bench { Bench }
 import ./bench_view
 import ./catalog { JobNumber }
 import ./help_view
+import ./keyboard { is_letter_pressed }
 import ./menu_view
 import ./replay { Replay }
 import ./replay_keys
 import ./replay_view
-import ./widgets { is_letter_pressed }
 
 type Screen = menu | bench(Bench) | replay(Replay)
 
