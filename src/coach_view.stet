@@ -1,13 +1,13 @@
 // What can be worked out from the readings, as both the coach and the replay show it.
 import extra/term_ui as ui
 import extra/tui { Style }
+import ./chart { Chart }
 import ./coach { Progress }
-import ./deduction { outcomes, total_left }
 import ./diagram { Mark, reading_style }
 import ./job { Step }
 import ./judge { Verdict }
 import ./questions { Request }
-import ./radio { Block, Fault, Radio, Test, minutes_for }
+import ./radio { Block, Fault, Radio }
 import ./widgets { bold, dim, plain, styled }
 import ./words { letter, letters, reading_text, suspects_text, test_text }
 
@@ -40,14 +40,14 @@ pub fn show(radio: Radio, steps: [Step], progress: Progress, request: Request?) 
 
 // The bars go beside the words, since the bench has only three rows to spare.
 fn hint(radio: Radio, suspects: [Fault]) {
-  test = judge.best_step(radio, suspects)
+  chart = Chart.new(radio, suspects, judge.best_step(radio, suspects))
   ui.row(height: :fixed(3), gap: 2, () => {
     ui.column(width: :fill, () => {
-      ui.label("Hint: {test_text(radio, test)}", style: bold)
-      leaves_line(radio, suspects, test)
+      ui.label("Hint: {test_text(radio, chart.test)}", style: bold)
+      chart.show_average()
     })
 
-    ui.column(width: :fill, () => bars(radio, suspects, test))
+    ui.column(width: :fill, () => chart.show_bars())
   })
 }
 
@@ -112,32 +112,4 @@ pub fn verdict_line(verdict: Verdict, before: [Fault], after: [Fault]) {
   }
 
   ui.styled_text([styled("{word}. ", Style { color, bold: true }), plain(reason)])
-}
-
-// Charts the valves that each of a test's readings would leave, with a square for each.
-pub fn bars(radio: Radio, suspects: [Fault], test: Test) {
-  for outcome in outcomes(radio, suspects, test).entry_list().sorted_by(each => -each.value) {
-    ui.styled_text([
-      plain(reading_text(outcome.key).pad_end(13)),
-      styled("■".repeat(outcome.value), reading_style(outcome.key)),
-      plain(" {outcome.value}"),
-    ])
-  }
-}
-
-// `rival` is the test that's charted beside this one, if any.
-pub fn leaves_line(radio: Radio, suspects: [Fault], test: Test, rival: Test? = none) {
-  rival_total = rival.map(other => total_left(radio, suspects, other))
-  average = average_text(total_left(radio, suspects, test), rival_total, suspects.size)
-  ui.label("Leaves {average} valves on average, {minutes_for(test)} min", style: dim)
-}
-
-// An average gets a second decimal place if it would otherwise read like a different one beside it.
-// Two are always enough, since averages over 18 suspects or fewer differ by at least 1/18.
-fn average_text(total: Int, rival_total: Int?, count: Size) -> Text {
-  average = F64(total) / F64(count)
-  would_read_alike = rival_total is some(other)
-    and other != total
-    and (F64(other) / F64(count)).to_fixed(1) == average.to_fixed(1)
-  average.to_fixed(if would_read_alike { 2 } else { 1 })
 }

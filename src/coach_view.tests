@@ -212,15 +212,3 @@ test "an answer stays up as a hint does, and each takes the other's place" {
 
 expect key_line_of(screen_after("", is_practice: true))
   == "m measure  i inject  r replace  h hint  v valve  s give up  ? help  q quit"
-
-// A radio has at most 11 valves and 18 faults, and a test leaves at least one valve.
-test "any two averages over the same suspects read alike only if they're equal" {
-  set_time_limit(120s)
-  count = each(1..=18)
-  for total in count..=11 * count {
-    for other in total..=11 * count {
-      expect (average_text(total, other, count) == average_text(other, total, count))
-        == (total == other)
-    }
-  }
-}

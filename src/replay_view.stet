@@ -1,10 +1,11 @@
 // Draws the pages of a replay.
 import extra/term_ui as ui
+import ./chart { Chart, tell_apart }
 import ./coach_view { suspects_line, verdict_line }
 import ./diagram { Mark }
 import ./job { bench_minutes }
 import ./judge { Review }
-import ./radio { Block, Fault, Radio, Test }
+import ./radio { Block, Radio }
 import ./replay { Question, Replay }
 import ./widgets { bold, styled }
 import ./words { fault_text, letter, letters, minutes_text, reading_text, test_text }
@@ -98,22 +99,35 @@ fn step_page(replay: Replay) {
   )
 }
 
+// The chart of the step that was taken, and the advice beside it.
 fn comparison(radio: Radio, review: Review) {
+  var chosen = Chart.new(radio, review.before, review.step.test)
+  var advised = review.advice.probe().map(test => Chart.new(radio, review.before, test))
+  if edit advised is some(other) { tell_apart(edit chosen, edit other) }
+
   ui.row(gap: 2, () => {
     ui.column(width: :fill, () => {
-      forecast(radio, review.before, "Your choice", review.step.test, review.advice.probe())
+      ui.label("Your choice: {test_text(radio, chosen.test)}", style: bold)
+      show_chart(chosen)
     })
 
-    ui.column(width: :fill, () => advice(radio, review))
+    ui.column(width: :fill, () => {
+      advice(radio, review)
+      if advised is some(other) { show_chart(other) }
+    })
   })
 }
 
+fn show_chart(chart: Chart) {
+  chart.show_bars()
+  chart.show_average()
+}
+
 fn advice(radio: Radio, review: Review) {
-  chosen = review.step.test
   match review.advice {
-    :more_informative(test) => forecast(radio, review.before, "More informative", test, chosen)
-    :quicker(test) => forecast(radio, review.before, "As good, and quicker", test, chosen)
-    :test_first(test) => forecast(radio, review.before, "Test before you swap", test, chosen)
+    :more_informative(test) => ui.label("More informative: {test_text(radio, test)}", style: bold)
+    :quicker(test) => ui.label("As good, and quicker: {test_text(radio, test)}", style: bold)
+    :test_first(test) => ui.label("Test before you swap: {test_text(radio, test)}", style: bold)
     :replace(block) => {
       ui.label("Better: replace valve {letter(radio, block)}", style: bold)
       ui.text("Every suspect was in that valve, so there was no need to test any more.")
@@ -124,12 +138,6 @@ fn advice(radio: Radio, review: Review) {
       ui.text("No other measurement or injection would have been more informative.")
     }
   }
-}
-
-fn forecast(radio: Radio, suspects: [Fault], title: Str, test: Test, rival: Test?) {
-  ui.label("{title}: {test_text(radio, test)}", style: bold)
-  coach_view.bars(radio, suspects, test)
-  coach_view.leaves_line(radio, suspects, test, rival)
 }
 
 fn summary_page(replay: Replay) {
