@@ -9,6 +9,7 @@ import ./diagram { reading_style }
 import ./job { Job, bench_minutes }
 import ./keyboard { is_cancel_pressed, on_typed }
 import ./radio { Radio, minutes_for }
+import ./suspects_view
 import ./widgets { bold, dim, plain, styled }
 import ./words { fault_text, letters, minutes_text, reading_text, test_text }
 
@@ -27,7 +28,7 @@ pub fn show(edit bench: Bench) {
       diagram.draw(
         job.radio,
         job.steps,
-        block => coach_view.mark(progress.before, progress.after, block),
+        block => suspects_view.mark(progress.before, progress.after, block),
       )
     )
     panels(bench)
@@ -157,6 +158,6 @@ fn question_text(radio: Radio, question: Question?) -> Text {
       targets = radio.blocks().filter(block => action.on(block) is not none)
       "{action.question} ({letters(radio, targets)})"
     }
-    some(:valve) => coach_view.valve_question(radio)
+    some(:valve) => suspects_view.valve_question(radio)
   }
 }

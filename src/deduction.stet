@@ -83,9 +83,14 @@ pub fn all_read_alike(radio: Radio, suspects: [Fault], test: Test) -> Bool {
   suspects.all(fault => radio.reading(fault, test) == radio.reading(first, test))
 }
 
+// Whether any suspect is in this block's valve.
+pub fn is_suspected(suspects: [Fault], block: Block) -> Bool {
+  suspects.any(fault => fault.block() == block)
+}
+
 // A valve that may be either dead or shorted is two suspects, but counts once here.
 pub fn valve_count(radio: Radio, suspects: [Fault]) -> Int {
-  radio.blocks().count(block => suspects.any(fault => fault.block() == block))
+  radio.blocks().count(block => is_suspected(suspects, block))
 }
 
 // Supposes in turn that each suspect is the real fault, and adds up how many valves the test

@@ -2,7 +2,7 @@
 // for each step, and a summary.
 import random
 import ./bench { Bench, Command }
-import ./deduction { suspects_after }
+import ./deduction { is_suspected, suspects_after }
 import ./job { Step }
 import ./judge { Review }
 import ./questions { Request, WrongKey }
@@ -60,7 +60,7 @@ pub fn Replay.retry(self, edit rng: random.Rng) -> Bench {
 pub fn Replay.plantable_valves(self) -> List<Block> {
   radio = @bench.job.radio
   suspects = suspects_after(radio, @bench.job.steps[..@steps_to_keep()])
-  radio.blocks().filter(block => suspects.any(fault => fault.block() == block))
+  radio.blocks().filter(block => is_suspected(suspects, block))
 }
 
 pub fn Replay.ask(edit self, question: Question) { @question = question }

@@ -1,12 +1,12 @@
 // Draws the pages of a replay.
 import extra/term_ui as ui
 import ./chart { Chart, tell_apart }
-import ./coach_view { suspects_line, verdict_line }
 import ./diagram { Mark }
 import ./job { bench_minutes }
 import ./judge { Review }
 import ./radio { Block, Radio }
 import ./replay { Question, Replay }
+import ./suspects_view { suspects_line, verdict_line }
 import ./widgets { bold, styled }
 import ./words { fault_text, letter, letters, minutes_text, reading_text, test_text }
 
@@ -31,8 +31,8 @@ fn mark(replay: Replay, block: Block) -> Mark {
   }
 
   review = replay.reviews.value[replay.page - 1]
-  coached = coach_view.mark(review.before, review.after, block)
-  if coached is :suspect and review.step.reading is :cured { :faulty } else { coached }
+  suspicion = suspects_view.mark(review.before, review.after, block)
+  if suspicion is :suspect and review.step.reading is :cured { :faulty } else { suspicion }
 }
 
 // A page's `top` is always shown, but a question or an answer takes the place of its `body`.
@@ -43,7 +43,7 @@ fn page(replay: Replay, title: Str, top: fn(), body: fn()) {
 
     ui.label("")
     if replay.request is some(:about(block)) {
-      coach_view.answer(replay.bench.job.radio, replay.steps(), block)
+      suspects_view.answer(replay.bench.job.radio, replay.steps(), block)
     }
 
     if replay.question is some(question) {
@@ -55,7 +55,7 @@ fn page(replay: Replay, title: Str, top: fn(), body: fn()) {
 fn question_text(replay: Replay, question: Question) -> Text {
   radio = replay.bench.job.radio
   match question {
-    :valve => coach_view.valve_question(radio)
+    :valve => suspects_view.valve_question(radio)
     :plant => "Plant the fault in which valve? ({letters(radio, replay.plantable_valves())})"
   }
 }
