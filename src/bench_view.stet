@@ -3,48 +3,47 @@
 import extra/term_ui as ui
 import extra/tui { Style }
 import ./bench { Bench, Command, Question }
-import ./coach
+import ./coach { Progress }
 import ./coach_view
-import ./diagram { reading_style }
+import ./diagram { Mark, reading_style }
 import ./job { Job, bench_minutes }
 import ./keyboard { is_cancel_pressed, on_typed }
-import ./radio { Radio, minutes_for }
+import ./radio { Block, Radio, minutes_for }
 import ./suspects_view
 import ./widgets { bold, dim, plain, styled }
-import ./words { fault_text, letters, minutes_text, reading_text, test_text }
+import ./words { fault_text, letters, minutes_text, reading_text, reading_width, test_text }
 
-// The price list's height, borders included, without and with its key to the diagram's signs.
-const rows_for_prices = 6
-const rows_with_signs = 8
+// A panel has a border all around it, and a space inside that on the left and right.
+const border_rows = 2
+const border_columns = 4
+
+// The columns of the notebook and the price list.
+const number_width = 4        // Two digits and a gap. A longer number pushes its row along.
+const test_width = 17         // "replace valve A" and a gap.
+const price_title_width = 21  // With a price after it, this is wider than the key to the signs.
+const minutes_width = 6       // "10 min"
+
+// The price list has four prices, and its key to the diagram's signs has two lines.
+const rows_for_prices = border_rows + 4
+const rows_with_signs = rows_for_prices + 2
 
 pub fn show(edit bench: Bench) {
   handle_keys(edit bench)
 
   job = bench.job
+  progress = if bench.has_coach() { coach.progress(job.radio, job.steps) } else { none }
+  faulty = job.revealed_fault().map(fault => fault.block())
   widgets.header(bench, "Bench time {minutes_text(bench_minutes(job.steps))}")
-  if bench.has_coach() {
-    progress = coach.progress(job.radio, job.steps)
-    widgets.centered(
-      diagram.draw(
-        job.radio,
-        job.steps,
-        block => suspects_view.mark(progress.before, progress.after, block),
-      )
-    )
-    panels(bench)
-    coach_view.show(job.radio, job.steps, progress, bench.request)
-  } else {
-    faulty = job.revealed_fault().map(fault => fault.block())
-    widgets.centered(diagram.draw(job.radio, job.steps, block => if faulty == block {
-      :faulty
-    } else {
-      :plain
-    }))
-
-    panels(bench)
-  }
-
+  widgets.centered(diagram.draw(job.radio, job.steps, block => mark(progress, faulty, block)))
+  panels(bench)
+  if progress is some(known) { coach_view.show(job.radio, job.steps, known, bench.request) }
   prompt(bench)
+}
+
+// The coach marks the valves while it's there, and the faulty one is marked once the job is over.
+fn mark(progress: Progress?, faulty: Block?, block: Block) -> Mark {
+  if progress is some(known) { return suspects_view.mark(known.before, known.after, block) }
+  if faulty == block { :faulty } else { :plain }
 }
 
 // The price list gives way when the coach leaves too few rows for it.
@@ -93,7 +92,7 @@ fn notebook(bench: Bench, rows: Size) {
     if bench.has_coach() {
       // The coach speaks of the newest reading, so only the earlier ones scroll.
       earlier = steps.size - 1
-      room = min(earlier, rows - 3)
+      room = min(earlier, rows - border_rows - 1)  // The newest takes one row.
       if room > 0 { entries(bench.job, earlier, :fixed(room)) }
       entry(bench.job, earlier)
     } else {
@@ -110,18 +109,21 @@ fn entries(job: Job, count: Size, height: ui.Length) {
 
 fn entry(job: Job, at: Size) {
   step = job.steps[at]
-  number = "{(at + 1).with_commas()}  ".pad_start(4)
-  test_width = if at + 1 < 10_000 { 17 } else { 16 }  // A longer number needs the spare column.
+  number = "{(at + 1).with_commas()}  ".pad_start(number_width)
+
+  // At 80 columns, a number with five digits needs half of the gap after the test.
+  width = if at + 1 < 10_000 { test_width } else { test_width - 1 }
   ui.styled_text([
     styled(number, dim),
-    plain(test_text(job.radio, step.test).pad_end(test_width)),
-    styled(reading_text(step.reading).pad_end(13), reading_style(step.reading)),
-    styled("{minutes_for(step.test)} min".pad_start(6), dim),
+    plain(test_text(job.radio, step.test).pad_end(width)),
+    styled(reading_text(step.reading).pad_end(reading_width), reading_style(step.reading)),
+    styled(minutes_column(minutes_for(step.test)), dim),
   ])
 }
 
 fn price_list(has_signs: Bool) {
-  ui.panel("Bench time", width: :fixed(31), padding: (1, 0), () => {
+  width = price_title_width + minutes_width + border_columns
+  ui.panel("Bench time", width: :fixed(width), padding: (1, 0), () => {
     price("Measure a voltage", minutes_for(:measure(:rectifier)))
     price("Measure a signal", minutes_for(:measure(:stage(:output))))
     price("Inject a signal", minutes_for(:inject(:output)))
@@ -133,7 +135,11 @@ fn price_list(has_signs: Bool) {
   })
 }
 
-fn price(title: Str, minutes: Int) { ui.label(title.pad_end(21) + "{minutes} min".pad_start(6)) }
+fn price(title: Str, minutes: Int) {
+  ui.label(title.pad_end(price_title_width) + minutes_column(minutes))
+}
+
+fn minutes_column(minutes: Int) -> Text { "{minutes} min".pad_start(minutes_width) }
 
 fn prompt(bench: Bench) {
   job = bench.job

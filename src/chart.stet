@@ -4,7 +4,10 @@ import ./deduction { outcomes, total_left }
 import ./diagram { reading_style }
 import ./radio { Fault, Radio, Reading, Test, minutes_for }
 import ./widgets { dim, plain, styled }
-import ./words { reading_text }
+import ./words { reading_text, reading_width }
+
+// No test has more than three readings.
+pub const max_bars = 3
 
 pub type Chart {
   pub readonly test: Test,
@@ -36,7 +39,7 @@ fn Chart.average_text(self) -> Text { @average.to_fixed(@decimal_places) }
 pub fn Chart.show_bars(self) {
   for outcome in @valves_left.entry_list().sorted_by(each => -each.value) {
     ui.styled_text([
-      plain(reading_text(outcome.key).pad_end(13)),
+      plain(reading_text(outcome.key).pad_end(reading_width)),
       styled("■".repeat(outcome.value), reading_style(outcome.key)),
       plain(" {outcome.value}"),
     ])

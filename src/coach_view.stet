@@ -1,6 +1,6 @@
 // The coach's lines on the bench.
 import extra/term_ui as ui
-import ./chart { Chart }
+import ./chart { Chart, max_bars }
 import ./coach { Progress }
 import ./job { Step }
 import ./judge
@@ -31,10 +31,10 @@ pub fn show(radio: Radio, steps: [Step], progress: Progress, request: Request?) 
   })
 }
 
-// The bars go beside the words, since the bench has only three rows to spare.
+// The bars go beside the words, since the bench has no more rows to spare than they take.
 fn hint(radio: Radio, suspects: [Fault]) {
   chart = Chart.new(radio, suspects, judge.best_step(radio, suspects))
-  ui.row(height: :fixed(3), gap: 2, () => {
+  ui.row(height: :fixed(max_bars), gap: 2, () => {
     ui.column(width: :fill, () => {
       ui.label("Hint: {test_text(radio, chart.test)}", style: bold)
       chart.show_average()

@@ -16,10 +16,34 @@ pub table Mark | sign: Str | style: Style {
   faulty       | "!"       | Style { color: :red, bold: true }
 }
 
-const stage_width = 7
-const stage_pitch = 10
+// A stage's box has a border on each side of its label, and the wire to the next stage has a test
+// point in the middle of its three columns.
+const label_width = 5
+const stage_width = label_width + 2
+const stage_pitch = stage_width + 3
+const aerial_width = 4
+const speaker_width = 5  // This includes the sound that it makes once it's mended.
+
+// Above the signal are the boxes' tops and the oscillator's wire. Below it are the valves and the
+// boxes' bottoms.
 const signal_row = 2
-const first_rail_row = 5
+const first_rail_row = signal_row + 3
+
+// The power blocks' wires are placed by the joints in these edges, so that they always meet.
+const rectifier_bottom = "└───────┬───────┘"
+const supply_top = "┌─────┴──────┐"
+const rectifier_tap = joint_in(rectifier_bottom)
+const supply_joint = joint_in(supply_top)
+const supply_width = supply_top.char_count()
+const power_box_rows = 3
+
+// The rectifier's tap and the supplies' are this far apart, which leaves a gap between their boxes
+// and keeps them all out of the stages' columns.
+const supply_pitch = 17
+
+fn joint_in(edge: Str) -> Int {
+  edge.char_list().find_where(cell => cell is '┬' | '┴') else panic("the edge has a joint")
+}
 
 table rail_color(supply: Supply) -> Color {
   :x => :cyan
@@ -41,20 +65,27 @@ pub table reading_style(reading: Reading) -> Style {
 
 // The oscillator stands further left, to make room for its wire beside the aerial.
 fn stage_left(stage: Stage, position: Int) -> Int {
-  if stage is :oscillator { 0 } else { 4 + position * stage_pitch }
+  if stage is :oscillator { 0 } else { aerial_width + position * stage_pitch }
 }
 
 // The column where a block meets its supply's rail. No two blocks share one.
 fn stage_tap(stage: Stage, position: Int) -> Int { stage_left(stage, position) + stage_width / 2 }
-fn supply_tap(supply: Supply) -> Int { 25 + 17 * Int(supply) }
+fn supply_tap(supply: Supply) -> Int { rectifier_tap + supply_pitch * (Int(supply) + 1) }
 
-fn speaker_left(radio: Radio) -> Int { 4 + radio.wiring.size * stage_pitch }
+fn supply_left(supply: Supply) -> Int { supply_tap(supply) - supply_joint }
+
+fn speaker_left(radio: Radio) -> Int { aerial_width + radio.wiring.size * stage_pitch }
+
+// The supplies' test points have a row between the rails and the boxes.
 fn power_top(radio: Radio) -> Int { first_rail_row + radio.supplies().size + 1 }
+
+// The last row, along which the rectifier feeds the supplies.
+fn feed_row(radio: Radio) -> Int { power_top(radio) + power_box_rows }
 
 pub fn draw(radio: Radio, steps: [Step], mark_of: fn(Block) -> Mark) -> Frame {
   last_supply = radio.supplies().last() else panic("every radio has a supply")
-  width = max(speaker_left(radio) + 5, supply_tap(last_supply) + 8)
-  var frame = Frame.new((width, power_top(radio) + 4))
+  width = max(speaker_left(radio) + speaker_width, supply_left(last_supply) + supply_width)
+  var frame = Frame.new((width, feed_row(radio) + 1))
 
   for position, stage in radio.stages() {
     draw_stage(edit frame, radio, steps, stage, position, mark_of(:stage(stage)))
@@ -71,7 +102,7 @@ fn put_lines(edit frame: Frame, left: Int, top: Int, lines: [Str], style: Style)
   for offset, line in lines { frame.put(left, top + offset, line, style) }
 }
 
-// A valve's label, which is five columns wide.
+// A valve's label, which is `label_width` columns wide.
 fn valve(radio: Radio, steps: [Step], block: Block, mark: Mark) -> Text {
   is_new = steps.any(step => step.test == :replace(block))
   if is_new and mark is :plain | :cleared {
@@ -107,7 +138,7 @@ fn draw_stage(
 ) {
   left = stage_left(stage, position)
   input = if stage is :oscillator { "│" } else { "┤" }
-  label = (" ".repeat((5 - stage.label.size + 1) / 2) + stage.label).pad_end(5)
+  label = (" ".repeat((label_width - stage.label.size + 1) / 2) + stage.label).pad_end(label_width)
   put_lines(
     edit frame,
     left,
@@ -152,7 +183,6 @@ fn draw_speaker(edit frame: Frame, radio: Radio, steps: [Step]) {
 
 fn draw_power_blocks(edit frame: Frame, radio: Radio, steps: [Step], mark_of: fn(Block) -> Mark) {
   top = power_top(radio)
-  feed_row = top + 3
   put_lines(
     edit frame,
     0,
@@ -160,7 +190,7 @@ fn draw_power_blocks(edit frame: Frame, radio: Radio, steps: [Step], mark_of: fn
     [
       "┌───────────────┐",
       "│Rectifier {valve(radio, steps, :rectifier, mark_of(:rectifier))}│",
-      "└───────┬───────┘",
+      rectifier_bottom,
     ],
     mark_of(:rectifier).style,
   )
@@ -171,17 +201,22 @@ fn draw_power_blocks(edit frame: Frame, radio: Radio, steps: [Step], mark_of: fn
     tap = supply_tap(supply)
     put_lines(
       edit frame,
-      tap - 6,
+      supply_left(supply),
       top,
-      ["┌─────┴──────┐", "│Supply {valve(radio, steps, block, mark_of(block))}│", "└─────┬──────┘"],
+      [supply_top, "│Supply {valve(radio, steps, block, mark_of(block))}│", "└─────┬──────┘"],
       mark_of(block).style,
     )
     draw_point(edit frame, radio, steps, block, (tap, top - 1), (tap + 2, top - 1))
-    feed.add("─".repeat(16) + if radio.supplies().last() == supply { "┘" } else { "┴" })
+    feed.add(
+      "─".repeat(supply_pitch - 1) + if radio.supplies().last() == supply { "┘" } else { "┴" }
+    )
   }
 
-  frame.put(8, feed_row, feed, Style {})
-  draw_point(edit frame, radio, steps, :rectifier, (13, feed_row), (14, feed_row))
+  // The rectifier's test point is on the feed, halfway between its own tap and the first supply's
+  // box.
+  (point, row) = ((rectifier_tap + supply_left(:x)) / 2, feed_row(radio))
+  frame.put(rectifier_tap, row, feed, Style {})
+  draw_point(edit frame, radio, steps, :rectifier, (point, row), (point + 1, row))
 }
 
 // Wires join only at a dot. The upright ones are drawn last, so that they pass over other rails.

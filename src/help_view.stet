@@ -39,6 +39,8 @@ const topics: List<(Text, Text)> = [
   ),
 ]
 
+const title_width = 11  // "The fault" and a gap.
+
 // On a shorter screen, there's no room for blank lines between the topics.
 const rows_for_gaps = 30
 
@@ -51,7 +53,7 @@ pub fn show(columns: Size, rows: Size) -> Bool {
   ui.dialog("help", "How to find the fault", width, height, gap, () => {
     for (title, explanation) in topics {
       ui.row(() => {
-        ui.label(title, style: bold, width: :fixed(11))
+        ui.label(title, style: bold, width: :fixed(title_width))
         ui.text(explanation, width: :fill)
       })
     }

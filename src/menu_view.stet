@@ -13,6 +13,10 @@ const wireless = `
   ╰──┬─────────────────┬──╯
   `
 
+// Each choice is centered, so they only line up if they're all padded to fit the longest.
+const title_width = 13
+const summary_width = 50
+
 // Returns the level, when one is picked.
 pub fn show(edit is_practice: Bool) -> Level? {
   ui.spacer()
@@ -47,7 +51,7 @@ pub fn show(edit is_practice: Bool) -> Level? {
 
 fn choice(key: Char, title: Str, summary: Str) {
   ui.styled_text(
-    [styled("{key}  {title.pad_end(13)}", bold), plain(summary.pad_end(50))],
+    [styled("{key}  {title.pad_end(title_width)}", bold), plain(summary.pad_end(summary_width))],
     wraps: false,
     align: :center,
   )

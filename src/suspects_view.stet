@@ -10,10 +10,10 @@ import ./radio { Block, Fault, Radio }
 import ./widgets { bold, plain, styled }
 import ./words { letter, letters, reading_text, suspects_text, test_text }
 
-// The columns of an answer.
-const fault_width = 12
-const step_width = 32
-const reading_width = 18
+// An answer's columns. Each is wide enough for text like the example, and a gap after it.
+const fault_width = 12       // "D shorted"
+const step_width = 32        // "step 10,000, replace valve D"
+const would_read_width = 18  // "Would have read"
 
 // How a valve is marked after a step that narrowed the suspects from `before` to `after`.
 pub fn mark(before: [Fault], after: [Fault], block: Block) -> Mark {
@@ -54,7 +54,7 @@ pub fn valve_question(radio: Radio) -> Text {
 pub fn answer(radio: Radio, steps: [Step], block: Block) {
   findings = coach.findings(radio, steps, block)
   headings = if findings.any(each => each.evidence is not none) {
-    "Ruled out by".pad_end(step_width) + "Would have read".pad_end(reading_width) + "You got"
+    "Ruled out by".pad_end(step_width) + "Would have read".pad_end(would_read_width) + "You got"
   } else {
     ""
   }
@@ -67,7 +67,7 @@ pub fn answer(radio: Radio, steps: [Step], block: Block) {
       ui.styled_text([
         plain(fault.pad_end(fault_width) + step.pad_end(step_width)),
         styled(
-          reading_text(evidence.would_read).pad_end(reading_width),
+          reading_text(evidence.would_read).pad_end(would_read_width),
           reading_style(evidence.would_read),
         ),
         styled(reading_text(evidence.step.reading), reading_style(evidence.step.reading)),

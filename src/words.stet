@@ -64,6 +64,9 @@ pub fn test_text(radio: Radio, test: Test) -> Text {
   }
 }
 
+// The longest reading, such as "clear signal", and a space after it.
+pub const reading_width = 13
+
 pub table reading_text(reading: Reading) -> Str {
   :signal(:full)   => "clear signal"
   :signal(:weak)   => "faint signal"
