@@ -75,7 +75,7 @@ pub fn Bench.new(number: JobNumber, is_practice: Bool = false) -> Bench {
 
 // Puts the same radio back on the bench, with its first `kept` steps and a fault hidden afresh.
 pub fn Bench.retry(self, kept: Size, edit rng: random.Rng) -> Bench {
-  require @job.is_over(), kept == 0 or kept < @job.steps.size
+  proved require @job.is_over(), kept == 0 or kept < @job.steps.size
   claim result.is_retry_of(self, kept)
 
   // The new fault would have given every reading that's kept.
@@ -90,7 +90,7 @@ pub fn Bench.retry(self, kept: Size, edit rng: random.Rng) -> Bench {
 // The same, but with the fault in this block's valve. There's no such retry if the kept steps rule
 // that valve out, since their readings would then be false.
 pub fn Bench.plant(self, kept: Size, block: Block, edit rng: random.Rng) -> Bench? {
-  require @job.is_over(), kept == 0 or kept < @job.steps.size
+  proved require @job.is_over(), kept == 0 or kept < @job.steps.size
   claim (result is not none)
     == suspects_after(@job.radio, @job.steps[..kept]).any(suspect => suspect.block() == block)
   claim if result is some(retry) {
