@@ -18,25 +18,36 @@ None.
 ## Other rules
 The job:
 - Nothing is saved. In a new job, each of the radio's faults is equally likely to be the hidden one.
-- Only a console's valves can short, and only those in its signal stages.
 - A new valve is always good, and no action causes a second fault.
 - A repeated test or swap is allowed, and is charged again.
+- A practice job has the same radio, fault, prices and verdicts as the ordinary job with its number.
+
+Retries:
+- On the opening page or the summary, `t` and `p` keep no steps. Kept steps keep their bench time.
+- A retry's fault is drawn evenly from the suspects that the kept steps leave, the old one included. With `p`, it's drawn from those of them that are in the named valve, and the choice is for that one retry alone.
+- A retry has its own replay, and can be retried in turn. The job's number still gives the original job.
+- In a retry's summary, the old hand takes over after the kept steps. They count in its time, and in my time, steps and waste.
 
 Judging a step:
 - The replay's advice and charts, the step advised after giving up, the hint and the old hand all judge a test by the valves that it leaves, with each suspect equally likely, and not by entropy. Bench time breaks ties, then measurements come before injections, and then the earlier letter.
 - The old hand takes the most informative test each time, and swaps only when certain. That isn't always the quickest way, so it can be beaten.
+- If every suspect was in one valve, I'm told to replace it, unless I did. Otherwise the best measurement or injection is charted beside my step as "More informative" if it leaves fewer valves, or "As good, and quicker" if it leaves as few in less time. If it does neither, a test is "Well chosen", and a swap gets "Test before you swap".
+- Averages have one decimal place, except that a page's two charts both get two if their averages differ but would read alike.
 - The summary calls a lucky repair a lucky guess.
-- A retry's summary counts the kept steps in my time, steps and waste, and in the old hand's time.
 
 Keys:
-- At a question, `q` is just a wrong key, except that after `s` it means no. In the help, it closes the help. At the notice that the terminal is too small, it always quits. It never asks first.
-- While a replay's question is open, Backspace cancels it, the other keys that turn the page still do, and `t`, `n`, `q`, `?`, the other question's key and the bench's keys are just wrong keys.
+- Backspace cancels a question, as Esc does. After `s`, any key but `y` means no.
+- At the bench, the question that `v` opens is closed by a slip, as an action's is. In an ordinary job, `h` and `v` are just wrong keys.
+- `q` quits without asking, but at a question it's just another key, and in the help it closes the help. At the notice that the terminal is too small, it always quits.
+- While a replay's question is open, the keys that turn the page still do, apart from Backspace, and `t`, `n`, `q`, `?`, the other question's key and the bench's keys are just wrong keys.
 - A longer key, such as Ctrl-←, that breaks off further on than its Esc `[` or Esc `O` cancels a question too.
 
 The screen:
-- In an ordinary job, the suspects aren't shown until it's over.
-- In practice, the newest reading stays at the foot of the notebook while the rest scroll. Where there's no room, the coach takes the place of the price list and its key to the signs.
-- In a replay, a question or its answer takes the place of the page's charts or text.
+- In an ordinary job, the suspects aren't shown until it's over. In practice, the coach leaves when it's over.
+- At the bench, a hint or an answer stays up until my next step, another hint or answer, or Esc with no question open.
+- For each fault that's ruled out, an answer gives what it would have read at that step, and what I got.
+- A new reading brings the notebook back to its end. In practice, the newest reading stays at the foot of the notebook while the rest scroll. Where there's no room, the coach takes the place of the price list and its key to the signs.
+- In a replay, a question or its answer takes the place of the page's charts or text, and turning the page clears it. An answer goes by the steps up to and including that page's.
 - The question that `p` opens lists the suspects' valves from before the page's step, and not those that the page shows as left after it.
 - A step page's key line leaves out End where the terminal is too narrow for it. The key still works.
 - Counts and times have commas, on every screen. Job numbers don't.

@@ -1,5 +1,24 @@
-import /test/key_codes { backspace, enter, escape, left }
+import /test/key_codes { backspace, enter, escape, left, right }
 import ./player { Player, header_of, player_after, unwrapped }
+
+test "README.md's example runs as it's shown" {
+  var player = Player.new(30_000)
+  expect player.type_keys("mc").contains("1  measure at C     clear signal")
+  bench = player.type_keys("md")
+  expect bench.contains("2  measure at D     no signal") and bench.contains("(C) │ ✓ │ (D) │ ✗ │")
+  mended = player.type_keys("rd")
+  expect mended.contains("It plays!") and mended.contains("Bench time 16 min")
+
+  page = player.type_keys(enter + right)
+  for text in [
+    "Useful. It cleared 14 of 18 suspects.",
+    "4 suspects left: D E F G dead",
+    "Your choice: measure at C              More informative: measure at B",
+    "Leaves 5.7 valves on average, 3 min    Leaves 5.2 valves on average, 3 min",
+  ] {
+    expect page.contains(text)
+  }
+}
 
 test "a small terminal gets a notice, and the job waits until it's larger" {
   var player = Player.new(30_000)
